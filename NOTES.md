@@ -1,0 +1,38 @@
+# Notes
+
+## Open questions
+Each says what the app does until the owner decides otherwise.
+- **Is a home "wired" before its wiring has passed?** No. "Cut off" marks a home whose own wiring has passed while a job between it and the supply hasn't. One that's only finished is "to inspect".
+- **Does a finished job have hours left?** No. So a path that only waits for the inspector costs no hours, and ranks first. A claimed job, or one that was sent back, counts in full.
+- **Whose work is a job that changed hands?** It's the work of everyone who ever claimed it, so none of them may pass it, even after becoming an inspector.
+- **May the foreman inspect, or an inspector do wiring?** No to both. The foreman may do wiring.
+- **May one house feed another?** No. Only the supply, a pole or a span feeds a job.
+- **Should the screens be in Bangla?** They're in English. Names and notes can be in any script.
+
+## Rules that always hold
+Who may see and do what:
+- A visitor, or someone who has joined and is waiting to be let in, sees nothing of the village and changes nothing in it.
+- The crew, the inspectors and the foreman see every job and its history.
+- Only the foreman lets people in and gives out roles.
+- Only the foreman adds, edits or removes a job.
+- Only the crew and the foreman claim jobs, each for themselves. Only whoever holds a job finishes it. They can hand it back, and the foreman can do that for them.
+- Only an inspector passes a job or sends it back, and only once it's finished.
+- Only an inspector or the foreman reopens a job that has passed.
+
+The work:
+- Nobody passes their own work.
+- A job has one holder at a time, and nobody can claim it from under them.
+- A home is ready only when its own wiring and every job back to the supply have passed.
+- Reopening a job takes readiness from exactly the homes that it feeds. The jobs beyond it stay passed, so those homes are ready again as soon as it passes again.
+- Every job leads back to the supply. No line runs in a loop, and no house feeds another job.
+- Work that's finished or passed can't be moved to another feeder or turned into another kind of job.
+- Every change to a job is recorded under the name of whoever made it, and the record is never changed.
+
+## Other rules that a user would notice
+- A path runs from the supply to one job. It gains each home that would become ready if all of its jobs passed, which includes cut-off homes on its side branches.
+- A path is listed only if its last job gains a home. Of two that gain as much for each hour, the one with more homes comes first, and then the one that's first in the drawing.
+- An estimate is from 0.1 to 999 hours, in tenths.
+- Sending back and reopening need a reason. A job that's sent back returns to whoever finished it, and one that's reopened is free for anyone to claim.
+- Whoever finished a job can take that back until it's inspected.
+- A job can be removed only while it's open and feeds nothing. Its number isn't used again.
+- Someone who is disabled or given another role keeps the jobs that they hold, until those are handed back.
