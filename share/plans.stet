@@ -19,3 +19,7 @@ pub type Note = Text where it.char_count() <= 500, "Keep the note to 500 charact
 
 // A job with no `feeder` is fed straight from the supply.
 pub data Plan { kind: Kind, name: JobName, hours: Estimate, feeder: JobId?, note: Note = "" }
+
+// Why a job was sent back or reopened.
+pub type Reason = Text
+  where not it.is_blank() and it.char_count() <= 500, "Say what's wrong, in up to 500 characters."

@@ -26,3 +26,52 @@ pub fn planner(user: User) -> Member {
 
 // In the order of their numbers.
 pub fn State.all_jobs(self, _member: Member) -> Map<JobId, Job> { @jobs.all().to_map() }
+
+pub fn State.job(self, _member: Member, id: JobId) -> Job {
+  @jobs.get(id) else fail calls.not_found("That job isn't on the list. It may have been removed.")
+}
+
+// Returns why this member may not take a step, or none if they may. The queries ask this too, so
+// the page offers only what the server would allow.
+pub fn Member.refusal(self, saved: Job, step: Step) -> Str? {
+  // The rules would all hold if every step were refused, so these say exactly when two are allowed.
+  claim if step is :pass {
+    (result is none)
+      == (@role is :inspector and saved.stage is :finished(_) and not saved.workers.has(@id))
+  }
+
+  claim if step is :claim_job {
+    (result is none) == (@role is :crew | :foreman and saved.stage is :open)
+  }
+
+  if role_refusal(step, @role) is some(reason) { return reason }
+  if not saved.stage.allows(step) { return stage_refusal(saved.stage, step) }
+
+  is_holder = saved.worker() == @id
+  match step {
+    :hand_back if not is_holder and @role != :foreman => "Someone else holds that job."
+    :finish | :resume if not is_holder => "Someone else holds that job."
+    :pass if saved.workers.has(@id) =>
+      "You worked on this job, so another inspector has to pass it."
+    else => none
+  }
+}
+
+table role_refusal(step: Step, role: Role) -> Str? {
+  :claim_job or :finish or :resume | :crew or :foreman      => none
+  :claim_job or :finish or :resume | _                      => "Only the crew and the foreman do the wiring."
+  :hand_back                       | _                      => none
+  :pass or :send_back              | :inspector             => none
+  :pass or :send_back              | _                      => "Only an inspector can pass a job or send it back."
+  :reopen                          | :inspector or :foreman => none
+  :reopen                          | _                      => "Only an inspector or the foreman can reopen a job."
+}
+
+table stage_refusal(stage: Stage, step: Step) -> Str {
+  :passed(_, _) | _          => "That job has already passed."
+  _             | :reopen    => "That job hasn't passed, so there's nothing to reopen."
+  :finished(_)  | _          => "That job is finished, and is waiting for inspection."
+  :claimed(_)   | :claim_job => "That job has already been claimed."
+  :claimed(_)   | _          => "That job isn't finished yet."
+  :open         | _          => "Nobody has claimed that job."
+}

@@ -1,4 +1,70 @@
-// A job as it's saved.
+// A job as it's saved, and the steps that take it from open to passed. access.stet says who may
+// take each step.
 import ../share/plans { Plan }
 
-pub data Job { plan: Plan }
+// Each person is a user id.
+pub type Stage =
+  | open
+  | claimed(worker: Text)
+  | finished(worker: Text)
+  | passed(worker: Text, inspector: Text)
+
+pub data Job {
+  plan: Plan,
+  stage: Stage = :open,
+  workers: List<Text> = [],  // Everyone who has ever claimed it.
+  fault: Text = "",          // Why it was last sent back or reopened, until it passes.
+} where fits_workers(stage, workers)
+
+// Whoever holds a job is among its workers, and whoever passed it never is.
+fn fits_workers(stage: Stage, workers: [Text]) -> Bool {
+  match stage {
+    :open => true
+    :claimed(worker) | :finished(worker) => workers.has(worker)
+    :passed(worker, inspector) => workers.has(worker) and not workers.has(inspector)
+  }
+}
+
+pub fn Job.worker(self) -> Text? {
+  match @stage {
+    :open => none
+    :claimed(worker) | :finished(worker) | :passed(worker, _) => worker
+  }
+}
+
+pub fn Job.is_passed(self) -> Bool { @stage is :passed(_, _) }
+
+// Whether the crew has nothing left to do on it.
+pub fn Job.is_built(self) -> Bool { @stage is :finished(_) | :passed(_, _) }
+
+// To `resume` is to take back having finished.
+pub type Step = claim_job | hand_back | finish | resume | pass | send_back | reopen
+
+pub table Stage.allows(self, step: Step) -> Bool {
+  :open         | :claim_job                     => true
+  :claimed(_)   | :hand_back or :finish          => true
+  :finished(_)  | :resume or :pass or :send_back => true
+  :passed(_, _) | :reopen                        => true
+  _             | _                              => false
+}
+
+// Returns the job once `person` has taken a step. `fault` is their reason to send it back or reopen
+// it.
+pub fn Job.after(self, step: Step, person: Text, fault: Text) -> Job {
+  require @stage.allows(step) and not (step is :pass and @workers.has(person))
+  claim result.plan == @plan and result.is_passed() == (step is :pass)
+
+  match (step, @stage) {
+    (:claim_job, _) => {
+      workers = if @workers.has(person) { copy @workers } else { @workers + [person] }
+      Job { ..self, stage: :claimed(person), workers }
+    }
+    (:hand_back, _) => Job { ..self, stage: :open }
+    (:finish, :claimed(worker)) => Job { ..self, stage: :finished(worker) }
+    (:resume, :finished(worker)) => Job { ..self, stage: :claimed(worker) }
+    (:pass, :finished(worker)) => Job { ..self, stage: :passed(worker, person), fault: "" }
+    (:send_back, :finished(worker)) => Job { ..self, stage: :claimed(worker), fault }
+    (:reopen, _) => Job { ..self, stage: :open, fault }
+    else => never
+  }
+}

@@ -1,18 +1,44 @@
-// The rules that every change has to follow, whichever mutation makes it. They're written apart
-// from access.stet on purpose, so that one slip can't change both. Each `proved require` is proved
-// for every mutation.
+// The tests behind the rules in state.stet. They're written apart from access.stet on purpose, so
+// that one slip can't change both.
 part of state
 
-fn name_rules(before: State, after: State, edit tx: saved_state.Tx) {
-  only_own_name = after.names.all_changes(before.names, (id, _, _) => id == tx.user_id)
-  is_foreman = tx.role == Role.foreman.rank()
-  tx.guard_rule("only the foreman sets someone else's name", only_own_name or is_foreman)
+fn keeps_plans(before: State, after: State) -> Bool {
+  after.jobs.all_changes(before.jobs, (_, was, now) => was?.plan == now?.plan)
 }
 
-fn planning_rules(before: State, after: State, edit tx: saved_state.Tx) {
-  same_plans = after.jobs.all_changes(before.jobs, (_, was, now) => was?.plan == now?.plan)
-  is_foreman = tx.role == Role.foreman.rank()
-  kept_planner =
-    tx.keeps_rule("only the foreman adds, edits or removes a job", same_plans or is_foreman)
-  proved require kept_planner
+// A job that's being added or removed counts as open.
+fn moves_in_order(before: State, after: State, person: Str, role: Role) -> Bool {
+  after.jobs.all_changes(before.jobs, (_, was, now) => {
+    may_move(was?.stage else :open, now?.stage else :open, person, role)
+  })
+}
+
+fn may_move(from: Stage, to: Stage, person: Str, role: Role) -> Bool {
+  if from == to { return true }
+  does_wiring = role is :crew | :foreman
+  match (from, to) {
+    (:open, :claimed(worker)) => does_wiring and worker == person
+    (:claimed(holder), :open) => role is :foreman or (holder == person and role != :waiting)
+    (:claimed(holder), :finished(worker)) => does_wiring and holder == person and worker == holder
+    (:finished(holder), :claimed(worker)) =>
+      worker == holder and (role is :inspector or (does_wiring and holder == person))
+    (:finished(holder), :passed(worker, inspector)) =>
+      role is :inspector and worker == holder and inspector == person
+    (:passed(_, _), :open) => role is :inspector | :foreman
+    else => false
+  }
+}
+
+fn passes_only_others_work(before: State, after: State, person: Text) -> Bool {
+  after.jobs.all_changes(before.jobs, (_, was, now) => {
+    (some(earlier), some(later)) = (was, now) else return true
+    earlier.is_passed() or not later.is_passed() or not earlier.workers.has(person)
+  })
+}
+
+fn keeps_workers(before: State, after: State) -> Bool {
+  after.jobs.all_changes(before.jobs, (_, was, now) => {
+    (some(earlier), some(later)) = (was, now) else return true
+    earlier.workers.all(worker => later.workers.has(worker))
+  })
 }

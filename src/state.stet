@@ -1,5 +1,5 @@
-// What the server saves. The tables of jobs are private to this module, so other code reaches them
-// only through access.stet, and every change has to pass rules.stet.
+// What the server saves, and the rules that every change has to follow. The tables of jobs are
+// private to this module, so other code reaches them only through access.stet.
 part access
 part rules
 
@@ -9,7 +9,7 @@ import server/members
 import server/saved_state
 import server/store
 import ../share/plans { JobId, Plan }
-import ./job { Job }
+import ./job { Job, Stage, Step }
 import ./roles { Role }
 
 pub type UserName = Text
@@ -40,12 +40,36 @@ pub State is saved_state.Stored {
   keeps_jobs = true
   staff_role = Role.foreman.rank()
 
+  // Each `proved require` is proved for every mutation, including any that's added later.
   fn rules(before: State, after: State, edit tx: saved_state.Tx) {
     // A new table won't compile until it's listed here, which is the time to give it a rule.
-    State { names: _, jobs: _, last_job_id: _ } = after
+    State { names, jobs: _, last_job_id: _ } = after
+    role = roles.with_rank(tx.role)
 
-    name_rules(before, after, edit tx)
-    planning_rules(before, after, edit tx)
+    only_own_name = names.all_changes(before.names, (id, _, _) => id == tx.user_id)
+    tx.guard_rule("only the foreman sets someone else's name", role is :foreman or only_own_name)
+
+    kept_plans = tx.keeps_rule(
+      "only the foreman adds, edits or removes a job",
+      role is :foreman or keeps_plans(before, after),
+    )
+    proved require kept_plans
+
+    kept_order = tx.keeps_rule(
+      "each step is taken in order, by the right person",
+      moves_in_order(before, after, tx.user_id, role),
+    )
+    proved require kept_order
+
+    kept_not_own = tx.keeps_rule(
+      "nobody passes their own work",
+      passes_only_others_work(before, after, tx.user_id),
+    )
+    proved require kept_not_own
+
+    kept_workers =
+      tx.keeps_rule("a job never forgets who worked on it", keeps_workers(before, after))
+    proved require kept_workers
   }
 }
 
@@ -53,4 +77,10 @@ pub fn State.add_job(edit self, plan: Plan) -> JobId {
   @last_job_id += 1
   @jobs.insert(@last_job_id, Job { plan })
   @last_job_id
+}
+
+pub fn State.take_step(edit self, caller: Member, id: JobId, step: Step, fault: Text = "") {
+  saved = @job(caller, id)
+  if caller.refusal(saved, step) is some(reason) { fail calls.forbidden(reason) }
+  @jobs.put(id, saved.after(step, caller.id, fault))
 }
