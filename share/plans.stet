@@ -23,3 +23,7 @@ pub data Plan { kind: Kind, name: JobName, hours: Estimate, feeder: JobId?, note
 // Why a job was sent back or reopened.
 pub type Reason = Text
   where not it.is_blank() and it.char_count() <= 500, "Say what's wrong, in up to 500 characters."
+
+// A job as someone saw it when they decided what to do. Every change gives it a new revision, so a
+// late press can't act on a job that has been changed and changed back.
+pub data JobVersion { key id: JobId, revision: Int }

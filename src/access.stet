@@ -15,21 +15,24 @@ pub fn member(user: User) -> Member {
 
 pub fn Member.may_plan(self) -> Bool { @role is :foreman }
 
-pub fn planner(user: User) -> Member {
-  caller = member(user)
-  if not caller.may_plan() {
+pub check Planner { pub readonly id: Text }
+
+pub fn Member.as_planner(self) -> Planner {
+  if not @may_plan() {
     fail calls.forbidden("Only the foreman can change the list of jobs.")
   }
 
-  caller
+  Planner { id: @id }
+}
+
+pub fn State.may_remove(self, caller: Member, id: JobId) -> Bool {
+  caller.may_plan() and @removal_refusal(id, @saved_job(id)) is none
 }
 
 // In the order of their numbers.
 pub fn State.all_jobs(self, _member: Member) -> Map<JobId, Job> { @jobs.all().to_map() }
 
-pub fn State.job(self, _member: Member, id: JobId) -> Job {
-  @jobs.get(id) else fail calls.not_found("That job isn't on the list. It may have been removed.")
-}
+pub fn State.job(self, _member: Member, id: JobId) -> Job { @saved_job(id) }
 
 // Returns why this member may not take a step, or none if they may. The queries ask this too, so
 // the page offers only what the server would allow.

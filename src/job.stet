@@ -1,6 +1,7 @@
 // A job as it's saved, and the steps that take it from open to passed. access.stet says who may
 // take each step.
-import ../share/plans { Plan }
+import ../share/history { Happening }
+import ../share/plans { JobId, Plan }
 
 // Each person is a user id.
 pub type Stage =
@@ -14,6 +15,7 @@ pub data Job {
   stage: Stage = :open,
   workers: List<Text> = [],  // Everyone who has ever claimed it.
   fault: Text = "",          // Why it was last sent back or reopened, until it passes.
+  revision: Int = 0,         // The number of its latest event.
 } where fits_workers(stage, workers)
 
 // Whoever holds a job is among its workers, and whoever passed it never is.
@@ -67,4 +69,25 @@ pub fn Job.after(self, step: Step, person: Text, fault: Text) -> Job {
     (:reopen, _) => Job { ..self, stage: :open, fault }
     else => never
   }
+}
+
+// A line of the history. It keeps the job's name, so that it still makes sense if the job is
+// removed.
+pub data Event {
+  job_id: JobId,
+  job_name: Text,
+  what: Happening,
+  by: Text,
+  at: Moment,
+  fault: Text = "",
+}
+
+pub table Step.happening(self) -> Happening {
+  :claim_job => :claimed
+  :hand_back => :handed_back
+  :finish    => :finished
+  :resume    => :resumed
+  :pass      => :passed
+  :send_back => :sent_back
+  :reopen    => :reopened
 }

@@ -1,9 +1,30 @@
 // The foreman's list of jobs.
-import server/backend { User }
-import ../share/plans { JobId, Plan }
+import calls { Edit, Seen }
+import server/backend { Now, User }
+import ../share/plans { JobId, JobVersion, Plan }
 import ./state { State }
 
-export mutation add(user: User, edit db: State, plan: Plan) -> JobId {
-  _ = state.planner(user)
-  db.add_job(plan)
+export mutation add(user: User, now: Now, edit db: State, plan: Plan) -> JobId {
+  db.add_job(state.member(user).as_planner(), now, plan)
+}
+
+export mutation update(
+  user: User,
+  now: Now,
+  edit db: State,
+  id: JobId,
+  change: Edit<Plan>,
+) -> Plan {
+  caller = state.member(user)
+  planner = caller.as_planner()
+  plan = change.over(db.job(caller, id).plan)
+  db.replan_job(planner, now, id, plan)
+  plan
+}
+
+export mutation remove(user: User, now: Now, edit db: State, seen: Seen<JobVersion>) {
+  (caller, id) = (state.member(user), seen.value.id)
+  planner = caller.as_planner()
+  seen.check_unchanged(JobVersion { id, revision: db.job(caller, id).revision })
+  db.remove_job(planner, now, id)
 }

@@ -1,4 +1,5 @@
-import server/scenarios { anonymous }
+import tasks
+import server/scenarios { TestClient, anonymous }
 import ./account { joined, signed_in }
 import ./main { play }
 import ./people { invited }
@@ -17,5 +18,91 @@ test "only the foreman adds jobs, which are numbered from 1" {
 
     foreman = signed_in("foreman")
     expect foreman.send(adding) == 1 and foreman.send(adding) == 2
+  })
+}
+
+const span = Plan { kind: :span, name: "Bazar span", hours: 2.0, feeder: 1 }
+const house = Plan { kind: :home, name: "Amena", hours: 1.5, feeder: 2 }
+
+// Lists a pole, a span and a house in a line, as jobs 1 to 3.
+fn foreman_with_line() -> TestClient {
+  foreman = signed_in("foreman")
+  for plan in [pole, span, house] { _ = foreman.send(Server.planning.add(plan)) }
+  foreman
+}
+
+test "a job can't be fed from a house, or from a job that isn't there" {
+  play(() => {
+    foreman = foreman_with_line()
+    expect foreman.send(Server.planning.add(Plan { ..house, feeder: 3 })) fails e
+      and e.message.contains("A house can't feed")
+    expect foreman.send(Server.planning.add(Plan { ..house, feeder: each(0, 4, -1) })) fails e
+      and e.message.contains("isn't on the list")
+    expect foreman.send(Server.planning.update(2, Edit.of(span, Plan {
+      ..span,
+      kind: :home,
+    }))) fails e and e.message.contains("can't be a house")
+  })
+}
+
+test "a job can't be fed from itself, or from anything beyond it" {
+  play(() => {
+    looping = Server.planning.update(1, Edit.of(pole, Plan { ..pole, feeder: each(1, 2) }))
+    expect foreman_with_line().send(looping) fails e and e.message.contains("would make a loop")
+  })
+}
+
+test "two foremen who each feed one pole from the other can't make a loop between them" {
+  play(() => {
+    simulate(only: [], () => {
+      foremen = [signed_in("foreman"), invited("karim", :foreman).0]
+      for foreman in foremen { _ = foreman.send(Server.planning.add(pole)) }
+      replies = tasks.map_index(2, i => {
+        foremen[i].post_call(Server.planning.update(i + 1, Edit.of(pole, Plan {
+          ..pole,
+          feeder: 2 - i,
+        })))
+      })
+
+      expect replies.count(reply => reply.status() == 200) == 1
+    })
+  })
+}
+
+test "an edit or a removal from a screen that's out of date is refused" {
+  play(() => {
+    foreman = foreman_with_line()
+    _ = foreman.send(Server.planning.update(3, Edit.of(house, Plan { ..house, hours: 4.0 })))
+    expect foreman.send(Server.planning.update(3, Edit.of(house, Plan {
+      ..house,
+      hours: 5.0,
+    }))) fails e and e.code == "changed_elsewhere"
+
+    expect foreman.send(removal(3)) fails e and e.code == "changed_elsewhere"
+  })
+}
+
+// Each job of the line was added by the event that has its number.
+fn removal(id: JobId) -> calls.ExportCall<()> {
+  Server.planning.remove(Seen.of(JobVersion { id, revision: id }))
+}
+
+test "a job is removed only once it feeds nothing, and its number isn't used again" {
+  play(() => {
+    foreman = foreman_with_line()
+    expect foreman.send(removal(2)) fails e and e.message.contains("Move or remove them first")
+    foreman.send(removal(3))
+    foreman.send(removal(2))
+    expect foreman.send(removal(2)) fails e and e.kind is :not_found
+    expect foreman.send(Server.planning.add(span)) == 4
+  })
+}
+
+test "only the foreman edits or removes a job" {
+  play(() => {
+    (_, (other, _)) = (foreman_with_line(), invited("ali", each(:waiting, :crew, :inspector)))
+    expect other.send(removal(3)) fails e and e.kind is :forbidden
+    expect other.send(Server.planning.update(3, Edit.of(house, span))) fails e
+      and e.kind is :forbidden
   })
 }

@@ -42,3 +42,45 @@ fn keeps_workers(before: State, after: State) -> Bool {
     earlier.workers.all(worker => later.workers.has(worker))
   })
 }
+
+// Otherwise a passed house could be moved to a live pole, and be ready on a connection that nobody
+// has inspected.
+fn keeps_built_work(before: State, after: State) -> Bool {
+  after.jobs.all_changes(before.jobs, (_, was, now) => {
+    (some(earlier), some(later)) = (was, now) else return true
+    is_in_place = earlier.plan.feeder == later.plan.feeder and earlier.plan.kind == later.plan.kind
+    is_in_place or earlier.stage is :open | :claimed(_)
+  })
+}
+
+fn records_changes(before: State, after: State, person: Str) -> Bool {
+  after.jobs.all_changes(before.jobs, (id, _, now) => {
+    // A job that was removed has no revision, and its event is the last one.
+    event_number = now?.revision else after.history.size()
+    not before.history.has(event_number)
+      and after.history.get(event_number) is some(event)
+      and event.job_id == id
+      and event.by == person
+  })
+}
+
+fn has_sound_feeders(before: State, after: State) -> Bool {
+  after.jobs.all_new_values(
+    before.jobs,
+    saved => saved.plan.feeder,
+    feeder => after.can_feed(feeder else return true),
+  )
+    and after.jobs.all_changes(before.jobs, (id, _, _) => {
+      after.can_feed(id) or not before.can_feed(id) or not after.feeds_any(id)
+    })
+}
+
+fn State.can_feed(self, id: JobId) -> Bool { @jobs.get(id)?.plan.kind is some(:pole | :span) }
+
+fn has_no_loops(before: State, after: State) -> Bool {
+  after.jobs.all_new_values(
+    before.jobs,
+    saved => saved.plan.feeder,
+    feeder => after.reaches_supply(feeder),
+  )
+}

@@ -1,6 +1,7 @@
 // What the server saves, and the rules that every change has to follow. The tables of jobs are
 // private to this module, so other code reaches them only through access.stet.
 part access
+part changes
 part rules
 
 import calls
@@ -9,16 +10,31 @@ import server/members
 import server/saved_state
 import server/store
 import ../share/plans { JobId, Plan }
-import ./job { Job, Stage, Step }
+import ./job { Event, Job, Stage, Step }
 import ./roles { Role }
 
 pub type UserName = Text
   where not it.is_blank() and it.char_count() <= 100, "Enter a name of up to 100 characters."
 
+data JobIndexes { feeder: store.Index<JobId> }
+
+JobIndexes is store.Indexes<JobId, Job> {
+  fn add_keys(edit self, _id: JobId, saved: Job) {
+    if saved.plan.feeder is some(feeder) { @feeder.add(feeder) }
+  }
+}
+
+data EventIndexes { job_id: store.Index<JobId> }
+
+EventIndexes is store.Indexes<Int, Event> {
+  fn add_keys(edit self, _number: Int, event: Event) { @job_id.add(event.job_id) }
+}
+
 pub type State {
   // By user id. Show these to others, and not email addresses.
   pub names: store.Table<Text, UserName> = store.Table(),
-  jobs: store.Table<JobId, Job> = store.Table(),
+  jobs: store.Table<JobId, Job, store.InMemory, JobIndexes> = store.Table(),
+  history: store.Table<Int, Event, store.InMemory, EventIndexes> = store.Table(),  // from 1
   last_job_id: JobId = 0,
 }
 
@@ -43,7 +59,7 @@ pub State is saved_state.Stored {
   // Each `proved require` is proved for every mutation, including any that's added later.
   fn rules(before: State, after: State, edit tx: saved_state.Tx) {
     // A new table won't compile until it's listed here, which is the time to give it a rule.
-    State { names, jobs: _, last_job_id: _ } = after
+    State { names, jobs: _, history, last_job_id: _ } = after
     role = roles.with_rank(tx.role)
 
     only_own_name = names.all_changes(before.names, (id, _, _) => id == tx.user_id)
@@ -70,17 +86,48 @@ pub State is saved_state.Stored {
     kept_workers =
       tx.keeps_rule("a job never forgets who worked on it", keeps_workers(before, after))
     proved require kept_workers
+
+    kept_in_place =
+      tx.keeps_rule("built work stays where it was built", keeps_built_work(before, after))
+    proved require kept_in_place
+
+    kept_record =
+      tx.keeps_rule("every change to a job is recorded", records_changes(before, after, tx.user_id))
+    proved require kept_record
+
+    kept_history = tx.keeps_rule(
+      "the history is never changed",
+      history.all_old_rows(before.history, _ => false),
+    )
+    proved require kept_history
+  }
+
+  fn invariants(before: State, after: State, edit checks: saved_state.Checks) {
+    kept_feeders = checks.keeps_rule(
+      "a job's feeder is a pole or a span on the list",
+      has_sound_feeders(before, after),
+    )
+    proved require kept_feeders
+
+    checks.guard_rule("every job leads back to the supply", has_no_loops(before, after))
   }
 }
 
-pub fn State.add_job(edit self, plan: Plan) -> JobId {
-  @last_job_id += 1
-  @jobs.insert(@last_job_id, Job { plan })
-  @last_job_id
+fn State.saved_job(self, id: JobId) -> Job {
+  @jobs.get(id) else fail calls.not_found("That job isn't on the list. It may have been removed.")
 }
 
-pub fn State.take_step(edit self, caller: Member, id: JobId, step: Step, fault: Text = "") {
-  saved = @job(caller, id)
-  if caller.refusal(saved, step) is some(reason) { fail calls.forbidden(reason) }
-  @jobs.put(id, saved.after(step, caller.id, fault))
+fn State.feeds_any(self, id: JobId) -> Bool { @jobs.count_by(it => it.feeder, id) > 0 }
+
+// Whether the feeders lead from `start` back to the supply. A walk that takes more steps than there
+// are jobs is going round a loop.
+fn State.reaches_supply(self, start: JobId?, avoiding: JobId? = none) -> Bool {
+  var next = start
+  for _ in 0..=@jobs.size() {
+    id = next else return true
+    if id == avoiding { return false }
+    next = (@jobs.get(id) else return false).plan.feeder
+  }
+
+  false
 }

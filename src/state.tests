@@ -9,12 +9,19 @@ fn pole_at(stage: Stage) -> Job {
   Job { plan: pole, stage, workers: if is_alis { ["bina", "ali"] } else { ["bina"] } }
 }
 
-// Returns the rule that Ali, in this role, would break by an edit, or "" if there's none. Job 1
-// starts at `stage`.
+// Saves or removes a job, and records that, with none of the mutations' checks.
+fn State.force(edit self, id: JobId, changed: Job?, by: Text = "ali") {
+  revision = @record(Event { job_id: id, job_name: "Pole", what: :edited, by, at: Moment.epoch() })
+  if changed is some(kept) { @jobs.put(id, Job { ..kept, revision }) } else { @jobs.remove(id) }
+}
+
+// Returns the first rule that Ali, in this role, would break by an edit, or "" if there's none. Job
+// 1 starts at `stage`, and job 2 feeds job 3.
 fn broken_by(role: Role, stage: Stage = :open, make_edit: fn(edit State)) -> Text {
   var before = State {}
-  _ = before.add_job(pole)
-  before.jobs.put(1, pole_at(stage))
+  before.force(1, pole_at(stage))
+  before.force(2, Job { plan: pole })
+  before.force(3, Job { plan: Plan { ..pole, feeder: 2 } })
   var after = copy before, tx = saved_state.fake_tx("ali", Moment.epoch(), role.rank())
   make_edit(edit after)
   saved_state.run_rules(before, after, edit tx)
@@ -29,13 +36,13 @@ test "only the foreman sets someone else's name" {
 
 test "only the foreman adds, edits or removes a job" {
   role: Role = each(:waiting, :crew, :inspector)
-  expect broken_by(:foreman, db => db.jobs.remove(1)) == ""
-  expect broken_by(role, db => db.jobs.remove(1)).contains("only the foreman")
-  expect broken_by(role, db => { _ = db.add_job(pole) }).contains("only the foreman")
+  expect broken_by(:foreman, db => db.force(1, none)) == ""
+  expect broken_by(role, db => db.force(1, none)).contains("only the foreman")
+  expect broken_by(role, db => db.force(4, Job { plan: pole })).contains("only the foreman")
 }
 
 fn broken_by_move(role: Role, from: Stage, to: Stage) -> Text {
-  broken_by(role, from, db => db.jobs.put(1, pole_at(to)))
+  broken_by(role, from, db => db.force(1, pole_at(to)))
 }
 
 test "each step is taken in order, by the right person" {
@@ -68,5 +75,39 @@ test "nobody passes their own work, even by leaving themselves off its workers" 
 }
 
 test "a job never forgets who worked on it" {
-  expect broken_by(:foreman, db => db.jobs.put(1, Job { plan: pole })).contains("never forgets")
+  expect broken_by(:foreman, db => db.force(1, Job { plan: pole })).contains("never forgets")
+}
+
+test "built work stays where it was built" {
+  stage: Stage = each(:finished("bina"), :passed("bina", "chand"))
+  moved = Job {
+    ..pole_at(stage),
+    plan: each(Plan { ..pole, feeder: 2 }, Plan { ..pole, kind: :home }),
+  }
+
+  expect broken_by(:foreman, stage, db => db.force(1, moved)).contains("built work stays")
+  renamed = Job { ..pole_at(stage), plan: Plan { ..pole, name: "Mosque pole" } }
+  expect broken_by(:foreman, stage, db => db.force(1, renamed)) == ""
+}
+
+test "every change to a job is recorded under its maker's name, for good" {
+  claimed = pole_at(:claimed("ali"))
+  expect broken_by(:crew, db => db.jobs.put(1, Job { ..claimed, revision: 1 }))
+    .contains("is recorded")
+  expect broken_by(:crew, db => db.force(1, claimed, by: "bina")).contains("is recorded")
+  expect broken_by(:foreman, db => db.jobs.remove(3)).contains("is recorded")
+  expect broken_by(:foreman, db => db.history.remove(1)).contains("never changed")
+}
+
+test "a job's feeder is a pole or a span on the list" {
+  expect broken_by(:foreman, db => db.force(2, none)).contains("a job's feeder")
+  house = Job { plan: Plan { ..pole, kind: :home } }
+  expect broken_by(:foreman, db => db.force(2, house)).contains("a job's feeder")
+  adrift = Job { plan: Plan { ..pole, feeder: 9 } }
+  expect broken_by(:foreman, db => db.force(4, adrift)).contains("a job's feeder")
+}
+
+test "every job leads back to the supply" {
+  looped = Job { plan: Plan { ..pole, feeder: each(2, 3) } }
+  expect broken_by(:foreman, db => db.force(2, looped)).contains("leads back to the supply")
 }

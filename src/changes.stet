@@ -1,0 +1,96 @@
+// Every change to a job is made here, and adds a line to its history.
+part of state
+
+pub fn State.add_job(edit self, caller: Planner, now: Moment, plan: Plan) -> JobId {
+  id = @last_job_id + 1
+  @check_feeder(id, plan.feeder)
+  revision =
+    @record(Event { job_id: id, job_name: plan.name, what: :added, by: caller.id, at: now })
+  @jobs.insert(id, Job { plan, revision })
+  @last_job_id = id
+  id
+}
+
+pub fn State.replan_job(edit self, caller: Planner, now: Moment, id: JobId, plan: Plan) {
+  saved = @saved_job(id)
+  if plan == saved.plan { return }
+  if saved.is_built() and (plan.kind != saved.plan.kind or plan.feeder != saved.plan.feeder) {
+    fail calls.invalid(
+      "This job has been built. It has to be sent back or reopened before its kind or its feeder can change."
+    )
+  }
+
+  if plan.kind is :home and @feeds_any(id) {
+    fail calls.invalid("Other jobs are fed from this one, so it can't be a house.")
+  }
+
+  @check_feeder(id, plan.feeder)
+  revision =
+    @record(Event { job_id: id, job_name: plan.name, what: :edited, by: caller.id, at: now })
+  @jobs.put(id, Job { ..saved, plan, revision })
+}
+
+pub fn State.remove_job(edit self, caller: Planner, now: Moment, id: JobId) {
+  saved = @saved_job(id)
+  if @removal_refusal(id, saved) is some(reason) { fail calls.invalid(reason) }
+  _ = @record(Event {
+    job_id: id,
+    job_name: saved.plan.name,
+    what: :removed,
+    by: caller.id,
+    at: now,
+  })
+
+  @jobs.remove(id)
+}
+
+pub fn State.take_step(
+  edit self,
+  caller: Member,
+  now: Moment,
+  id: JobId,
+  step: Step,
+  fault: Text = "",
+) {
+  saved = @saved_job(id)
+  if caller.refusal(saved, step) is some(reason) { fail calls.forbidden(reason) }
+  var changed = saved.after(step, caller.id, fault)
+  changed.revision = @record(Event {
+    job_id: id,
+    job_name: saved.plan.name,
+    what: step.happening(),
+    by: caller.id,
+    at: now,
+    fault,
+  })
+
+  @jobs.put(id, changed)
+}
+
+// Returns the event's number.
+fn State.record(edit self, take event: Event) -> Int {
+  number = @history.size() + 1
+  @history.insert(number, event)
+  number
+}
+
+fn State.removal_refusal(self, id: JobId, saved: Job) -> Str? {
+  if saved.stage != :open { return "Work on this job has begun, so it can't be removed." }
+  if @feeds_any(id) {
+    return "Other jobs are fed from this one. Move or remove them first."
+  }
+
+  none
+}
+
+fn State.check_feeder(self, id: JobId, feeder_id: JobId?) {
+  feeder = @jobs.get(feeder_id else return)
+    else fail calls.invalid("That feeder isn't on the list. It may have been removed.")
+  if feeder.plan.kind is :home {
+    fail calls.invalid("A house can't feed another job. Choose a pole or a span.")
+  }
+
+  if not @reaches_supply(feeder_id, avoiding: id) {
+    fail calls.invalid("That would make a loop, with no way back to the supply.")
+  }
+}
