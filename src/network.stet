@@ -1,0 +1,150 @@
+// The branching lines, and which homes they reach. A job is known here by its place in a list,
+// where it comes after the job that feeds it.
+
+// Tenths of an hour.
+pub type Effort = Int where 0 <= it <= 9_990
+
+pub data Node { feeder: Size?, is_home: Bool, is_passed: Bool, effort_left: Effort }
+
+pub type Network { pub readonly nodes: List<Node> = [] }
+  claim every place, node in @nodes {
+    if node.feeder is some(feeder) { feeder < place }
+  }
+
+pub fn Network.new() -> Network { Network {} }
+
+pub fn Network.add(edit self, node: Node) {
+  require if node.feeder is some(feeder) { feeder < @nodes.size } else { true }
+
+  @nodes.push(node)
+}
+
+// Whether `job` is on the way from `end` back to the supply, which includes `end` itself.
+pub spec fn Network.is_on_route(self, job: Int, end: Int) -> Bool {
+  claim if result { 0 <= job <= end < @nodes.size }
+  decreases max(end, 0)
+
+  0 <= end < @nodes.size
+    and (job == end or (@nodes[end].feeder is some(feeder) and @is_on_route(job, feeder)))
+}
+
+// This is the brief's rule: a home's own wiring, and every job back to the supply, have passed.
+pub spec fn Network.is_ready(self, home: Int) -> Bool {
+  0 <= home < @nodes.size and @nodes[home].is_home and @is_live(home)
+}
+
+pub spec fn Network.is_live(self, end: Int) -> Bool {
+  every job in 0..@nodes.size {
+    if @is_on_route(job, end) { @nodes[job].is_passed }
+  }
+}
+
+// Says of each job whether it has passed, along with every job back to the supply.
+pub fn Network.live_jobs(self) -> List<Bool> {
+  claim result.size == @nodes.size
+  claim every job in 0..@nodes.size { result[job] == @is_live(job) }
+
+  var is_live = List<Bool>()
+  for node in @nodes {
+    is_fed = if node.feeder is some(feeder) { is_live[feeder] } else { true }
+    is_live.push(is_fed and node.is_passed)
+  }
+
+  is_live
+}
+
+pub fn Network.ready_homes(self) -> List<Size> {
+  claim every home in 0..@nodes.size { result.has(home) == @is_ready(home) }
+
+  @homes_among(@live_jobs())
+}
+
+// A house's own wiring counts as feeding it.
+pub fn Network.homes_fed_by(self, job: Size) -> List<Size> {
+  claim every home in 0..@nodes.size {
+    result.has(home) == (@nodes[home].is_home and @is_on_route(job, home))
+  }
+
+  @homes_among(@jobs_fed_by(job))
+}
+
+pub fn Network.jobs_fed_by(self, job: Size) -> List<Bool> {
+  claim result.size == @nodes.size
+  claim every other, is_fed in result { is_fed == @is_on_route(job, other) }
+
+  var fed = List<Bool>()
+  for place, node in @nodes {
+    invariant fed.size == place
+      and every other in 0..place { fed[other] == @is_on_route(job, other) }
+
+    fed.push(place == job or (node.feeder is some(feeder) and fed[feeder]))
+  }
+
+  fed
+}
+
+pub fn Network.homes_among(self, is_chosen: [Bool]) -> List<Size> {
+  require is_chosen.size == @nodes.size
+  claim every home in 0..@nodes.size {
+    result.has(home) == (@nodes[home].is_home and is_chosen[home])
+  }
+
+  // No home is counted twice.
+  claim every i, home in result { home < @nodes.size and (i == 0 or result[i - 1] < home) }
+
+  var homes = List<Size>()
+  for place, node in @nodes {
+    if node.is_home and is_chosen[place] { homes.push(place) }
+  }
+
+  homes
+}
+
+// The jobs from the supply to `end`.
+pub fn Network.route_to(self, end: Size) -> List<Size> {
+  require end < @nodes.size
+  claim every job in 0..@nodes.size { result.has(job) == @is_on_route(job, end) }
+
+  var route: List<Size> = [end], nearest = end
+  while @nodes[nearest].feeder is some(feeder) {
+    invariant nearest < @nodes.size and route.has(nearest)
+    invariant every job in 0..@nodes.size {
+      @is_on_route(job, end) == (route.has(job) or @is_on_route(job, nearest))
+    }
+
+    route.push(feeder)
+    nearest = feeder
+  }
+
+  route.reversed()
+}
+
+pub spec fn has_same_lines(a: Network, b: Network) -> Bool {
+  a.nodes.size == b.nodes.size and every job in 0..a.nodes.size {
+    a.nodes[job].feeder == b.nodes[job].feeder and a.nodes[job].is_home == b.nodes[job].is_home
+  }
+}
+
+pub proof fn reopening_darkens_exactly_the_homes_fed(
+  before: Network,
+  after: Network,
+  reopened: Size,
+  home: Size,
+) {
+  require has_same_lines(before, after)
+  require every job in 0..before.nodes.size {
+    after.nodes[job].is_passed == (before.nodes[job].is_passed and job != reopened)
+  }
+
+  claim after.is_ready(home) == (before.is_ready(home) and not before.is_on_route(reopened, home))
+
+  same_routes(before, after, home)
+}
+
+pub proof fn same_routes(a: Network, b: Network, end: Size) {
+  require has_same_lines(a, b)
+  claim every job: Int { a.is_on_route(job, end) == b.is_on_route(job, end) }
+  decreases end
+
+  if a.nodes.get(end)?.feeder is some(feeder) { same_routes(a, b, feeder) }
+}
