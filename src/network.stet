@@ -119,6 +119,21 @@ pub fn Network.route_to(self, end: Size) -> List<Size> {
   route.reversed()
 }
 
+// The same lines, as they would be once these jobs had passed.
+pub fn Network.with_passed(self, jobs: [Size]) -> Network {
+  require every job in jobs { job < @nodes.size }
+  claim has_same_lines(self, result)
+  claim every job in 0..@nodes.size { result.nodes[job].is_passed == (@nodes[job].is_passed or jobs.has(job)) }
+
+  var nodes = copy @nodes
+  for job in jobs {
+    nodes[job].is_passed = true
+    nodes[job].effort_left = 0
+  }
+
+  Network { nodes }
+}
+
 pub spec fn has_same_lines(a: Network, b: Network) -> Bool {
   a.nodes.size == b.nodes.size and every job in 0..a.nodes.size {
     a.nodes[job].feeder == b.nodes[job].feeder and a.nodes[job].is_home == b.nodes[job].is_home

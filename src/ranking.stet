@@ -1,0 +1,101 @@
+// Ranks the unfinished paths from the supply by homes gained for each hour of work left.
+import ./network { Network }
+
+// `jobs` are those from the supply to `end` that haven't passed, and `effort` is what's left of
+// them, in tenths of an hour.
+pub data Path { end: Size, jobs: List<Size>, effort: Size, homes: List<Size> }
+
+// Whether a home that isn't ready would be, if every job from the supply to `end` passed.
+spec fn gains(lines: Network, end: Int, home: Int) -> Bool {
+  0 <= home < lines.nodes.size
+    and lines.nodes[home].is_home
+    and not lines.is_live(home)
+    and every job in 0..lines.nodes.size {
+      if lines.is_on_route(job, home) { lines.nodes[job].is_passed or lines.is_on_route(job, end) }
+    }
+}
+
+pub fn path_to(lines: Network, end: Size) -> Path {
+  require end < lines.nodes.size
+  claim result.end == end and is_accurate(lines, result)
+
+  jobs = lines.route_to(end).filter(job => not lines.nodes[job].is_passed)
+  finished = lines.with_passed(jobs)
+  prove every home in 0..lines.nodes.size {
+    every job: Int {
+      lines.is_on_route(job, home) == finished.is_on_route(job, home)
+    }
+  } by {
+    network.same_routes(lines, finished, home)
+  }
+
+  (live_now, live_then) = (lines.live_jobs(), finished.live_jobs())
+  is_gained = List.filled_by(lines.nodes.size, job => live_then[job] and not live_now[job])
+  Path {
+    end,
+    jobs,
+    effort: jobs.sum(job => lines.nodes[job].effort_left),
+    homes: lines.homes_among(is_gained),
+  }
+}
+
+spec fn is_accurate(lines: Network, path: Path) -> Bool {
+  path.effort == path.jobs.sum(job => lines.nodes.get(job)?.effort_left else 0)
+    and every job in 0..lines.nodes.size {
+      path.homes.has(job) == gains(lines, path.end, job)
+        and path.jobs.has(job)
+          == (lines.is_on_route(job, path.end) and not lines.nodes[job].is_passed)
+    }
+}
+
+// The rates are cross-multiplied, so that nothing is rounded, and a path with no hours left beats
+// any that has some.
+spec fn is_at_least_as_good(a: Path, b: Path) -> Bool {
+  a.homes.size * b.effort >= b.homes.size * a.effort
+}
+
+fn goes_before(a: Path, b: Path) -> Bool {
+  (i128(a.homes.size) * i128(b.effort), a.homes.size)
+    > (i128(b.homes.size) * i128(a.effort), b.homes.size)
+}
+
+// Returns the best path first. One whose last job gains no home is left out, since stopping short
+// of that job gains as much.
+pub fn ranked(lines: Network) -> List<Path> {
+  claim every path in result { is_accurate(lines, path) and not path.homes.is_empty() }
+  claim every i in 1..result.size { is_at_least_as_good(result[i - 1], result[i]) }
+  claim every end in 0..lines.nodes.size {
+    if is_worth_reaching(lines, end) {
+      any path in result { path.end == end }
+    }
+  }
+
+  var paths = List<Path>()
+  for end, node in lines.nodes {
+    if node.is_passed { continue }
+    (path, is_fed) = (path_to(lines, end), lines.jobs_fed_by(end))
+    if path.homes.any(home => is_fed[home]) {
+      paths.insert(paths.find_where(other => goes_before(path, other)) else paths.size, path)
+    }
+  }
+
+  paths
+}
+
+spec fn is_worth_reaching(lines: Network, end: Int) -> Bool {
+  lines.nodes.get(end)?.is_passed == false
+    and any home in 0..lines.nodes.size { gains(lines, end, home) and lines.is_on_route(end, home) }
+}
+
+// Returns the best path, then the best once that has passed, and so on. So no job or home is
+// counted twice.
+pub fn in_turn(lines: Network, limit: Size) -> List<Path> {
+  var imagined = copy lines, paths = List<Path>()
+  while paths.size < limit {
+    best = copy (ranked(imagined).first() else break)
+    imagined = imagined.with_passed(best.jobs)
+    paths.push(best)
+  }
+
+  paths
+}
