@@ -38,7 +38,9 @@ fn set_up_users(name: Str) -> Customer {
   Customer {
     people: [user],
     staff: [copy foreman],
-    staff_only: ["/_calls/people/* /_calls/planning/*"],
+    staff_only: [
+      "/_calls/* except /_calls/account/* /_calls/reset/* /_calls/session /_calls/sign_out",
+    ],
     refused: [(signed_out, "/_calls/account/me")],
     leavers: [(leaver, foreman.new_call(Server.people.set_disabled(leaver_id, true)))],
   }

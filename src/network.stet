@@ -123,7 +123,9 @@ pub fn Network.route_to(self, end: Size) -> List<Size> {
 pub fn Network.with_passed(self, jobs: [Size]) -> Network {
   require every job in jobs { job < @nodes.size }
   claim has_same_lines(self, result)
-  claim every job in 0..@nodes.size { result.nodes[job].is_passed == (@nodes[job].is_passed or jobs.has(job)) }
+  claim every job in 0..@nodes.size {
+    result.nodes[job].is_passed == (@nodes[job].is_passed or jobs.has(job))
+  }
 
   var nodes = copy @nodes
   for job in jobs {

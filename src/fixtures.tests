@@ -1,0 +1,100 @@
+// The people and the village that the scenes share.
+import calls { ExportCall, Seen }
+import server/scenarios { TestClient }
+import ../share/plans { Estimate, JobId, JobName, JobVersion, Kind, Plan }
+import ./account { signed_in }
+import ./job { Step }
+import ./jobs { JobRow }
+import ./people { invited }
+import ./planning
+import ./work
+
+// Rafiq and Salma are the crew, and Nasrin inspects.
+pub data Team {
+  foreman: TestClient,
+  rafiq: TestClient,
+  rafiq_id: Text,
+  salma: TestClient,
+  nasrin: TestClient,
+}
+
+pub fn new_team() -> Team {
+  (rafiq, rafiq_id) = invited("rafiq")
+  Team {
+    foreman: signed_in("foreman"),
+    rafiq,
+    rafiq_id,
+    salma: invited("salma").0,
+    nasrin: invited("nasrin", :inspector).0,
+  }
+}
+
+//  1 Bazar pole       passed
+//     2 Amena         passed
+//     3 Babul         open, 2.5 hours
+//     4 School span   open, 4 hours
+//        5 School pole   passed, as are 6 Chandni, 7 Dulal and 8 Eshita
+//           9 Faruk      open, 3 hours
+//    10 Ghat span     finished by Rafiq
+//       11 Ghat pole     claimed by Salma, 1.5 hours
+//          12 Gita       passed
+//    13 Habib         finished by Rafiq
+pub fn team_at_work() -> Team {
+  team = new_team()
+  team.add(:pole, "Bazar pole", 3.0, none)
+  team.add(:home, "Amena", 2.0, 1)
+  team.add(:home, "Babul", 2.5, 1)
+  team.add(:span, "School span", 4.0, 1)
+  team.add(:pole, "School pole", 3.0, 4)
+  for name in ["Chandni", "Dulal", "Eshita"] { team.add(:home, name, 2.0, 5) }
+  team.add(:home, "Faruk", 3.0, 5)
+  team.add(:span, "Ghat span", 5.0, 1)
+  team.add(:pole, "Ghat pole", 1.5, 10)
+  team.add(:home, "Gita", 2.0, 11)
+  team.add(:home, "Habib", 2.0, 1)
+  for id in [1, 2, 5, 6, 7, 8, 12] { team.complete(id) }
+  for id in [10, 13] { team.build(id) }
+  act(team.salma, :claim_job, 11)
+  team
+}
+
+pub fn Team.add(self, kind: Kind, name: JobName, hours: Estimate, feeder: JobId?) {
+  _ = @foreman.send(Server.planning.add(Plan { kind, name, hours, feeder }))
+}
+
+pub fn Team.build(self, id: JobId) {
+  act(@rafiq, :claim_job, id)
+  act(@rafiq, :finish, id)
+}
+
+pub fn Team.complete(self, id: JobId) {
+  @build(id)
+  act(@nasrin, :pass, id)
+}
+
+pub fn Team.ready_homes(self) -> List<Text> {
+  @foreman.send(Server.jobs.list()).rows.filter(row => row.status is :ready).map(row => row.name)
+}
+
+pub fn row_for(member: TestClient, id: JobId) -> JobRow {
+  copy (member.send(Server.jobs.list()).rows.first_where(row => row.id == id)
+    else panic("not listed"))
+}
+
+// Takes a step from a screen that's up to date.
+pub fn act(member: TestClient, step: Step, id: JobId) {
+  member.send(step_call(step, row_for(member, id).version))
+}
+
+pub fn step_call(step: Step, version: JobVersion) -> ExportCall<()> {
+  seen = Seen.of(version)
+  match step {
+    :claim_job => Server.work.claim_job(seen)
+    :hand_back => Server.work.hand_back(seen)
+    :finish => Server.work.finish(seen)
+    :resume => Server.work.resume(seen)
+    :pass => Server.work.pass(seen)
+    :send_back => Server.work.send_back(seen, "A joint is loose.")
+    :reopen => Server.work.reopen(seen, "Storm damage.")
+  }
+}
