@@ -2,7 +2,19 @@
 import calls { Edit, Seen }
 import server/backend { Now, User }
 import ../share/plans { JobId, JobVersion, Plan }
+import ./jobs { JobRow }
 import ./state { State }
+import ./village { Village }
+
+// The poles and spans that could feed a job, or a new one if `id` is none.
+export query feeders(user: User, db: State, id: JobId?) -> List<JobRow> {
+  caller = state.member(user)
+  _ = caller.as_planner()
+  whole = Village(db.all_jobs(caller))
+  rows = jobs.all_rows(db, caller, whole)
+  beyond = if id is some(own) { whole.ids_fed_by(own) } else { [] }
+  rows.filter(row => row.kind != :home and not beyond.has(row.id))
+}
 
 export mutation add(user: User, now: Now, edit db: State, plan: Plan) -> JobId {
   db.add_job(state.member(user).as_planner(), now, plan)

@@ -76,3 +76,13 @@ pub fn Village.ids_at(self, places: [Size]) -> List<JobId> { places.map(place =>
 pub fn Village.feeder_name(self, place: Size) -> Text {
   if @lines.nodes[place].feeder is some(feeder) { @jobs[feeder].plan.name } else { "Supply" }
 }
+
+// This includes the job itself.
+pub fn Village.ids_fed_by(self, id: JobId) -> List<JobId> {
+  var fed = List<JobId>()
+  for place, is_fed in @lines.jobs_fed_by(@ids.find(id) else return []) {
+    if is_fed { fed.push(@ids[place]) }
+  }
+
+  fed
+}

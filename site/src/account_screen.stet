@@ -1,9 +1,9 @@
 // A user's own account.
 import editing { Draft }
 import ../../src/account
-import ./layout { Field, Layout }
+import ./layout { Field, Shell }
 
-view AccountScreen() at "/account" in Layout {
+view AccountScreen() at "/account" in Shell {
   live me = await Server.account.me()
   var name = Draft.of(@me.name)
   var is_changed = false

@@ -1,8 +1,8 @@
 // The first screen.
 import ../../src/account
-import ./layout { Layout }
+import ./layout { Shell }
 
-view BoardScreen() at "/" in Layout {
+view BoardScreen() at "/" in Shell {
   live me = await Server.account.me()
 
   <h1>"Next Homes to Light"</h1>
