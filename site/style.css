@@ -7,7 +7,8 @@
 
 /* The frames */
 .shell > main.flow { max-width: 86rem }
-.brand svg { color: var(--warning-mark) }
+@media (min-width: 60rem) { .shell > header { padding-inline: max(2.5rem, 50vw - 40.5rem) } }
+.brand svg { color: var(--lamp) }
 .account-link { color: inherit; text-decoration: none; flex-wrap: nowrap }
 
 .doorway { display: grid; min-height: 100dvh; grid-template-columns: 1fr 1fr }
@@ -36,7 +37,7 @@
 fieldset[name=code] { display: contents }
 
 /* Jobs */
-.job-link { display: inline-flex; align-items: center; gap: 0.5rem }
+.job-link { display: inline-flex; align-items: center; gap: 0.5rem; vertical-align: top }
 .job-link svg { flex: none; color: var(--muted-foreground) }
 .badge.lit { background: var(--lamp); color: #443000 }
 .badge.claimed { background: light-dark(#dcefff, #12344d); color: light-dark(#0b5389, #9bd4ff) }

@@ -2,6 +2,7 @@
 // import that file here.
 import calls { CallError }
 import site
+import ../../src/account
 import ./layout { Doorway }
 import ./account_screen
 import ./add_screen
@@ -20,7 +21,23 @@ view ErrorPage(error: CallError) at else in Doorway {
   if error.kind is :signed_out and not Server.session_ended {
     <SignInForm/>
   } else {
-    <h1>{error.message}</h1>
-    <a href="/">"Go to the board"</a>
+    <Refusal message={error.message}/>
+  }
+}
+
+view Refusal(message: Str) {
+  live me = Server.account.me()
+
+  // This opens the board as soon as the foreman lets them in.
+  task live { await Server.follow_changes() }
+
+  <h1>{message}</h1>
+  if @me?.role == :waiting {
+    <p class="muted">
+      "Tell the foreman that you've joined. The board will open here once you're in."
+    </p>
+    <button on.click={Server.sign_out("/")}>"Sign out"</button>
+  } else {
+    <a class="button" href="/">"Go to the board"</a>
   }
 }

@@ -1,11 +1,45 @@
-// The first screen.
-import ../../src/account
+// The first screen: how far the village has come, and the drawing of its lines.
+import ../../src/board { Totals }
+import ./job_parts { in_homes, in_hours }
 import ./layout { Shell }
+import ./network_map { NetworkMap }
 
 view BoardScreen() at "/" in Shell {
-  live me = await Server.account.me()
+  live overview = await Server.board.overview()
 
-  <h1>"Next Homes to Light"</h1>
-  <a href="/account">{@me.name}</a>
-  <button on.click={Server.sign_out("/")}>"Sign out"</button>
+  <title>"Next Homes to Light"</title>
+  <h1 class="sr-only">"Board"</h1>
+  if @overview.rows.is_empty() {
+    <NoJobs may_plan={@overview.may_plan}/>
+  } else {
+    <Figures totals={@overview.totals}/>
+    <NetworkMap rows={@overview.rows}/>
+  }
+}
+
+view NoJobs(may_plan: Bool) {
+  <div class="empty">
+    <h2>"No jobs yet"</h2>
+    if may_plan {
+      <p>"List the poles, spans and houses, starting at the supply. They'll be drawn here."</p>
+      <a class="button primary" href="/jobs/new">"Add the first job"</a>
+    } else {
+      <p>"The village's lines will be drawn here once the foreman has listed them."</p>
+    }
+  </div>
+}
+
+view Figures(totals: Totals) {
+  <dl class="stats">
+    <div><dt>"Ready"</dt><dd>"{totals.ready}"</dd><dd>"of {in_homes(totals.homes)}"</dd></div>
+    <div>
+      <dt>"Wired, but cut off"</dt><dd>"{totals.cut_off}"</dd><dd>"waiting for the line"</dd>
+    </div>
+    <div><dt>"To inspect"</dt><dd>"{totals.to_inspect}"</dd><dd>"finished by the crew"</dd></div>
+    <div>
+      <dt>"Work left"</dt>
+      <dd>{in_hours(totals.hours_left)}</dd>
+      <dd>"in {totals.to_build.with_noun("job", "jobs")}"</dd>
+    </div>
+  </dl>
 }

@@ -1,0 +1,60 @@
+import test_tabs { css }
+import server/scenarios { becomes_true }
+import ./fixtures { act, new_team, team_at_work }
+import ./main { play }
+
+with scenarios, test_tabs
+
+test "the figures and the drawing show the village, and follow other people's work" {
+  play(() => {
+    team = team_at_work()
+    tab = team.salma.open_tab("/")
+    expect tab.texts(css(".stats dt + dd")) == ["1", "4", "2", "11 h"]
+    expect tab.is_visible("of 8 homes") and tab.is_visible("in 4 jobs")
+    expect tab.count(css(".sheet .job")) == 13 and tab.count(css(".sheet .cut-mark")) == 4
+    expect tab.texts(css(".job.is-ready")) == ["Amena"]
+    expect tab.texts(css(".job.is-cut_off")) == ["Chandni", "Dulal", "Eshita", "Gita"]
+
+    // The supply reaches the Bazar pole, and the five jobs that it feeds.
+    expect tab.count(css(".tap.fed")) == 6
+
+    team.complete(4)
+    act(team.foreman, :reopen, 7)
+    expect becomes_true(15s, () => tab.texts(css(".job.is-redo")) == ["Dulal"])
+    expect tab.texts(css(".job.is-ready")) == ["Amena", "Chandni", "Eshita"]
+    expect tab.texts(css(".stats dt + dd")) == ["3", "1", "2", "9 h"]
+  })
+}
+
+test "each line in the drawing starts where its feeder ends" {
+  play(() => {
+    tab = team_at_work().salma.open_tab("/")
+    wires = ["connected", "open", "passed", "finished", "claimed"].map(
+      status => tab.attribute(css(".job.is-{status} .wire"), "d") else ""
+    )
+
+    // These are the Bazar pole, the School span and pole, and on a second lane the Ghat span and
+    // pole.
+    expect wires
+      == ["M48 70 H178", "M178 70 H374", "M374 70 H400", "M178 292 H308", "M308 292 H334"]
+  })
+}
+
+test "an empty board asks only the foreman for the first job" {
+  play(() => {
+    team = new_team()
+    expect team.foreman.open_tab("/").is_visible("Add the first job")
+    tab = team.rafiq.open_tab("/")
+    expect tab.is_visible("No jobs yet") and not tab.is_visible("Add the first job")
+  })
+}
+
+test "a real browser draws each house, beside its neighbor" {
+  test_tabs.browser_only()
+  set_time_limit(2m)
+  play(() => {
+    houses = team_at_work().salma.open_tab("/").bounding_boxes(css(".job .walls"))
+    expect houses.size == 8 and houses.all(house => house.width > 15.0)
+    expect houses[1].y == houses[0].y and not houses[1].overlaps(houses[0])
+  })
+}
