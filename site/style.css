@@ -44,6 +44,13 @@ fieldset[name=code] { display: contents }
 .badge.finished { background: light-dark(#ece4ff, #32275a); color: light-dark(#5334ad, #cdbcff) }
 .badge.cut-off { background: light-dark(#ffe3da, #522419); color: light-dark(#a32f0e, #ffb09a) }
 
+h1 .badge { vertical-align: middle; letter-spacing: normal }
+.list .job-link { color: inherit; font-weight: 500; text-decoration: none; overflow-wrap: anywhere }
+.list .job-link:hover { text-decoration: underline }
+.steps:not(:has(*)) { display: none }
+.fault { display: block; color: var(--destructive); overflow-wrap: anywhere }
+.note { white-space: pre-line; overflow-wrap: anywhere }
+
 .plan-form { max-width: 40rem }
 .kinds { display: flex; flex-flow: row wrap; gap: 0.5rem 1.5rem }
 .field-pair { display: grid; grid-template-columns: repeat(auto-fit, minmax(12rem, 1fr)); gap: 1rem }

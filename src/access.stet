@@ -34,6 +34,11 @@ pub fn State.all_jobs(self, _member: Member) -> Map<JobId, Job> { @jobs.all().to
 
 pub fn State.job(self, _member: Member, id: JobId) -> Job { @saved_job(id) }
 
+// The newest comes first.
+pub fn State.history_of(self, _member: Member, id: JobId) -> List<(Int, Event)> {
+  @history.all_with_key(it => it.job_id, id).reversed().to_list()
+}
+
 // Returns why this member may not take a step, or none if they may. The queries ask this too, so
 // the page offers only what the server would allow.
 pub fn Member.refusal(self, saved: Job, step: Step) -> Str? {

@@ -49,12 +49,14 @@ test "an empty board asks only the foreman for the first job" {
   })
 }
 
-test "a real browser draws each house, beside its neighbor" {
-  test_tabs.browser_only()
+test "a real browser draws each house beside its neighbor, and a click opens it" {
   set_time_limit(2m)
   play(() => {
-    houses = team_at_work().salma.open_tab("/").bounding_boxes(css(".job .walls"))
+    tab = team_at_work().salma.open_tab("/")
+    houses = tab.bounding_boxes(css(".job .walls"))
     expect houses.size == 8 and houses.all(house => house.width > 15.0)
     expect houses[1].y == houses[0].y and not houses[1].overlaps(houses[0])
+    tab.click(css(".job.is-ready .door"))
+    expect tab.address() == "/jobs/2"
   })
 }

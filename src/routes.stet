@@ -4,6 +4,7 @@ import server/http
 import ./account
 import ./account_mail
 import ./board
+import ./details
 import ./jobs
 import ./people
 import ./planning
@@ -21,6 +22,7 @@ pub fn config() -> http.Config {
 pub fn add(edit router: backend.Router) {
   account.add_routes(edit router)
   board.add_routes(edit router)
+  details.add_routes(edit router)
   jobs.add_routes(edit router)
   people.add_routes(edit router)
   planning.add_routes(edit router)

@@ -1,0 +1,72 @@
+// One job: what to do about it, what it waits for, and who waits for it.
+import locale
+import ../../share/plans { JobId }
+import ../../src/details
+import ../../src/jobs { JobRow }
+import ./event_list { EventList }
+import ./job_parts { KindIcon, StatusBadge, in_homes, in_hours }
+import ./layout { Shell }
+import ./step_buttons { ReopenButton, StepButtons }
+
+view JobScreen(id: JobId) at "/jobs/{id}" in Shell {
+  live job = await Server.details.of_job(id)
+  live row = @job.row
+
+  <title>{@row.name}</title>
+  <header>
+    <hgroup>
+      <h1>"{@row.name} " <StatusBadge status={@row.status}/></h1>
+      <p>
+        "{@row.kind.label} · job {id} · about {in_hours(@row.hours)}"
+        if not @row.worker.is_empty() { " · {@row.worker}" }
+      </p>
+    </hgroup>
+    <StepButtons row={@row}/>
+    if @row.steps.has(:reopen) { <ReopenButton row={@row} homes={@job.homes}/> }
+  </header>
+  <Notices row={@row} route={@job.route}/>
+  <div class="columns">
+    <section class="route">
+      <h2>"From the supply"</h2>
+      <ShortList rows={@job.route}/>
+    </section>
+    if @row.kind != :home {
+      <section class="fed-homes">
+        <h2>"Feeds {in_homes(@job.homes.size)}"</h2>
+        <ShortList rows={@job.homes}/>
+      </section>
+    }
+    <section><h2>"History"</h2><EventList events={@job.events}/></section>
+  </div>
+}
+
+view Notices(row: JobRow, route: List<JobRow>) {
+  live gaps =
+    route.filter(job => job.status is :open | :claimed | :redo | :finished).map(job => job.name)
+
+  if not row.fault.is_empty() {
+    <p class="alert warning">
+      if row.status is :finished { "Check that this was put right: " } else { "To put right: " }
+      {row.fault}
+    </p>
+  }
+  if row.status is :cut_off {
+    <p class="alert warning">
+      "This home is wired, but cut off. It's waiting for {locale.list(@gaps)}."
+    </p>
+  }
+  if not row.note.is_blank() { <p class="alert note">{row.note}</p> }
+}
+
+view ShortList(rows: List<JobRow>) {
+  <ol class="list">
+    for row in rows {
+      <li>
+        <div>
+          <a class="job-link" href="/jobs/{row.id}"><KindIcon kind={row.kind}/>{row.name}</a>
+        </div>
+        <StatusBadge status={row.status}/>
+      </li>
+    }
+  </ol>
+}
