@@ -52,5 +52,6 @@ h1 .badge { vertical-align: middle; letter-spacing: normal }
 .note { white-space: pre-line; overflow-wrap: anywhere }
 
 .plan-form { max-width: 40rem }
+.plan-form .remove { margin-inline-end: auto; color: var(--destructive) }
 .kinds { display: flex; flex-flow: row wrap; gap: 0.5rem 1.5rem }
 .field-pair { display: grid; grid-template-columns: repeat(auto-fit, minmax(12rem, 1fr)); gap: 1rem }

@@ -1,6 +1,8 @@
 import tasks
+import test_tabs { css }
 import server/scenarios { TestClient, anonymous }
 import ./account { joined, signed_in }
+import ./fixtures { team_at_work }
 import ./main { play }
 import ./people { invited }
 
@@ -104,5 +106,46 @@ test "only the foreman edits or removes a job" {
     expect other.send(removal(3)) fails e and e.kind is :forbidden
     expect other.send(Server.planning.update(3, Edit.of(house, span))) fails e
       and e.kind is :forbidden
+  })
+}
+
+// ## Through the page
+
+test "the foreman puts a new pole into the middle of a line" with test_tabs {
+  play(() => {
+    tab = foreman_with_line().open_tab("/jobs/2")
+    tab.click("Add a job from here")
+    tab.type("Name", "Lane pole")
+    tab.type("Estimated hours", "3")
+    tab.click("Add job")
+    tab.visit("/jobs/3")
+    tab.click("Edit")
+    tab.type("Fed from", "Lane pole (no. 4)")
+    tab.click("Save")
+    expect tab.texts(css(".route a")) == ["Bazar pole", "Bazar span", "Lane pole", "Amena"]
+    tab.visit("/jobs/2/edit")
+    expect tab.texts(css("option")) == ["The supply", "Bazar pole (no. 1)"]
+    expect not tab.is_visible("Remove this job")
+  })
+}
+
+test "the foreman removes a job, after being asked" with test_tabs {
+  play(() => {
+    tab = foreman_with_line().open_tab("/jobs/3/edit")
+    tab.click("Remove this job")
+    tab.click("Remove")
+    expect tab.texts(css("tbody a")) == ["Bazar pole", "Bazar span"]
+  })
+}
+
+test "a passed job's name can be corrected, and it stays ready" with test_tabs {
+  play(() => {
+    team = team_at_work()
+    tab = team.foreman.open_tab("/jobs/2/edit")
+    expect tab.is_disabled("Fed from")
+    tab.type("Name", "Amena Begum")
+    tab.click("Save")
+    expect team.ready_homes() == ["Amena Begum"]
+    expect not team.rafiq.open_tab("/jobs/2").is_visible("Edit")
   })
 }

@@ -7,6 +7,7 @@ import ./layout { Doorway }
 import ./account_screen
 import ./add_screen
 import ./board_screen
+import ./edit_screen
 import ./job_screen
 import ./jobs_screen
 import ./people_screen
