@@ -3,7 +3,7 @@
 /* Bottle green for the frame, and lamplight for whatever has been reached. */
 @palette { color: #006a4e; gray: warm }
 
-:root { --radius: 10px; --night: #0c1f26; --lamp: #ffd45e }
+:root { --radius: 10px; --font-size: 15px; --night: #0c1f26; --lamp: #ffd45e }
 
 /* The frames */
 .shell > main.flow { max-width: 86rem }
@@ -55,3 +55,36 @@ h1 .badge { vertical-align: middle; letter-spacing: normal }
 .plan-form .remove { margin-inline-end: auto; color: var(--destructive) }
 .kinds { display: flex; flex-flow: row wrap; gap: 0.5rem 1.5rem }
 .field-pair { display: grid; grid-template-columns: repeat(auto-fit, minmax(12rem, 1fr)); gap: 1rem }
+
+.job-line { flex-wrap: wrap }
+.job-line > div:first-child { flex: 1 1 11rem }
+.job-line .job-link { margin-inline-end: 0.5rem }
+.job-line .remark { color: var(--primary-text) }
+
+/* The board */
+.board { display: grid; gap: 1.5rem; align-items: start; margin-top: 1.5rem; grid-template-columns: minmax(0, 1fr) }
+@media (min-width: 62rem) { .board:has(aside) { grid-template-columns: 21rem minmax(0, 1fr) } }
+
+/* On a phone, the drawing comes straight after the path that it marks. */
+@media (max-width: 61.99rem) {
+  .board > aside { display: contents }
+  .best-paths { order: 1 }
+  .stats { grid-template-columns: repeat(4, auto); gap: 0.9rem }
+  .stats dt, .stats dd + dd { font-size: 0.75rem }
+  .stats dt + dd { font-size: 1.4rem; white-space: nowrap }
+}
+
+.recommendation .steps > button:not(.primary) { background: var(--lamp); color: #443000 }
+.recommendation { border-color: light-dark(#ecc75c, #6b5716); background: light-dark(#fff8df, #272208) }
+.recommendation h2 { font-size: 1.5rem }
+.eyebrow { color: var(--warning); font-size: 0.75rem; font-weight: 700; letter-spacing: 0.07em; text-transform: uppercase }
+
+.best-paths > .row { margin: 0.5rem 0.6rem }
+.best-paths button {
+  display: grid; grid-template-columns: auto 1fr auto; align-items: center; gap: 0.75rem;
+  width: 100%; padding: 0.5rem 0.6rem; border-radius: var(--radius); text-align: start; overflow-wrap: anywhere;
+}
+.best-paths button:hover, .best-paths [aria-pressed=true] { background: var(--secondary) }
+.best-paths strong { display: block; font-weight: 500 }
+.rank { display: grid; place-content: center; width: 1.6rem; height: 1.6rem; border-radius: 50%; background: var(--accent); font-size: 0.8rem; font-weight: 700 }
+[aria-pressed=true] .rank { background: var(--lamp); color: #443000 }

@@ -1,7 +1,9 @@
 // The first screen's view of the whole village.
 import server/backend { User }
-import ../share/plans { Hours }
+import ../share/plans { Hours, JobId }
 import ./jobs { JobRow }
+import ./paths { PathRow }
+import ./ranking
 import ./state { State }
 import ./village { Village }
 
@@ -14,14 +16,45 @@ pub data Totals {
   hours_left: Hours,
 }
 
-// In `rows`, each job is followed by all that it feeds.
-pub data Board { totals: Totals, rows: List<JobRow>, may_plan: Bool }
+// A path, with its jobs that haven't passed and the homes that it gains.
+pub data Marked { path: PathRow, jobs: List<JobRow>, homes: List<JobRow> }
 
-export query overview(user: User, db: State) -> Board {
+// In `rows`, each job is followed by all that it feeds.
+pub data Board {
+  totals: Totals,
+  rows: List<JobRow>,
+  best: List<PathRow>,
+  marked: Marked?,
+  may_plan: Bool,
+}
+
+const best_count = 5
+
+// This marks the path that ends at `chosen`, or the best one if there's no such path any more.
+export query overview(user: User, db: State, chosen: JobId?) -> Board {
   caller = state.member(user)
   whole = Village(db.all_jobs(caller))
   rows = jobs.all_rows(db, caller, whole)
-  totals = Totals {
+  ranked = ranking.ranked(whole.lines)
+  listed = paths.shown(whole, ranked)
+  at = listed.find_where(path => path.end == chosen) else 0
+  marked = ranked.get(at).map(path => Marked {
+    path: listed[at],
+    jobs: path.jobs.map(place => rows[place]),
+    homes: path.homes.map(place => rows[place]),
+  })
+
+  Board {
+    totals: totals_of(whole, rows),
+    rows,
+    best: listed[..min(listed.size, best_count)],
+    marked,
+    may_plan: caller.may_plan(),
+  }
+}
+
+fn totals_of(whole: Village, rows: [JobRow]) -> Totals {
+  Totals {
     homes: rows.count(row => row.kind is :home),
     ready: whole.lines.ready_homes().size,
     cut_off: rows.count(row => row.status is :cut_off),
@@ -29,6 +62,4 @@ export query overview(user: User, db: State) -> Board {
     to_build: whole.jobs.count(saved => not saved.is_built()),
     hours_left: whole.hours_left(),
   }
-
-  Board { totals, rows, may_plan: caller.may_plan() }
 }

@@ -40,6 +40,38 @@ test "each line in the drawing starts where its feeder ends" {
   })
 }
 
+test "the board ranks the paths, and marks the jobs and homes of the one that's picked" {
+  play(() => {
+    team = team_at_work()
+    tab = team.salma.open_tab("/")
+    expect tab.texts(css(".best-paths strong"))
+      == ["Habib", "School span", "Ghat span → Ghat pole", "School span → Faruk", "Babul"]
+    expect tab.texts(css(".best-paths .number")) == ["Inspect", "0.75", "0.67", "0.57", "0.40"]
+    expect tab.texts(css(".recommendation h2")) == ["1 home, once inspected"]
+    expect tab.texts(css(".marked .job")) == ["Habib"]
+
+    tab.click("Mark School span → Faruk")
+    expect tab.texts(css(".recommendation h2")) == ["4 homes for 7 h"]
+    expect tab.texts(css(".gained")) == ["Chandni, Dulal, Eshita, Faruk"]
+    expect tab.texts(css(".recommendation a")) == ["School span", "Faruk"]
+    expect tab.texts(css(".marked .job")) == ["School span", "Chandni", "Dulal", "Eshita", "Faruk"]
+
+    // Once that path is done, the board goes back to the best one.
+    for id in [4, 9] { team.complete(id) }
+    expect becomes_true(15s, () => tab.texts(css(".marked .job")) == ["Habib"])
+  })
+}
+
+test "a village that's all lit has nothing to recommend" {
+  play(() => {
+    team = new_team()
+    team.add(:home, "Amena", 2.0, none)
+    team.complete(1)
+    tab = team.rafiq.open_tab("/")
+    expect tab.is_visible("Every home on the list is ready.") and tab.count(css("aside")) == 0
+  })
+}
+
 test "an empty board asks only the foreman for the first job" {
   play(() => {
     team = new_team()
@@ -49,13 +81,18 @@ test "an empty board asks only the foreman for the first job" {
   })
 }
 
-test "a real browser draws each house beside its neighbor, and a click opens it" {
+test "a real browser draws each house, zooms in, and opens one that's clicked" {
   set_time_limit(2m)
   play(() => {
     tab = team_at_work().salma.open_tab("/")
     houses = tab.bounding_boxes(css(".job .walls"))
     expect houses.size == 8 and houses.all(house => house.width > 15.0)
     expect houses[1].y == houses[0].y and not houses[1].overlaps(houses[0])
+    tab.click("Zoom to the path")
+    expect becomes_true(
+      5s,
+      () => tab.bounding_boxes(css(".job .walls"))[0].width > houses[0].width * 1.5,
+    )
     tab.click(css(".job.is-ready .door"))
     expect tab.address() == "/jobs/2"
   })

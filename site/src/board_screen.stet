@@ -1,11 +1,13 @@
-// The first screen: how far the village has come, and the drawing of its lines.
+// The first screen: how far the village has come, what to do next, and the drawing of its lines.
+import ../../share/plans { JobId }
 import ../../src/board { Totals }
 import ./job_parts { in_homes, in_hours }
 import ./layout { Shell }
 import ./network_map { NetworkMap }
+import ./recommendation { BestPaths, Recommendation }
 
-view BoardScreen() at "/" in Shell {
-  live overview = await Server.board.overview()
+view BoardScreen(edit path: JobId? = none) at "/" in Shell {
+  live overview = await Server.board.overview(@path)
 
   <title>"Next Homes to Light"</title>
   <h1 class="sr-only">"Board"</h1>
@@ -13,7 +15,18 @@ view BoardScreen() at "/" in Shell {
     <NoJobs may_plan={@overview.may_plan}/>
   } else {
     <Figures totals={@overview.totals}/>
-    <NetworkMap rows={@overview.rows}/>
+    if @overview.totals.ready == @overview.totals.homes and @overview.totals.homes > 0 {
+      <p class="alert success">"Every home on the list is ready."</p>
+    }
+    <div class="board">
+      if @overview.marked is some(marked) {
+        <aside class="stack">
+          <Recommendation marked={marked}/>
+          <BestPaths best={@overview.best} marked={marked.path} on.pick={@path = value.end}/>
+        </aside>
+      }
+      <NetworkMap rows={@overview.rows} marked={@overview.marked}/>
+    </div>
   }
 }
 
@@ -33,9 +46,9 @@ view Figures(totals: Totals) {
   <dl class="stats">
     <div><dt>"Ready"</dt><dd>"{totals.ready}"</dd><dd>"of {in_homes(totals.homes)}"</dd></div>
     <div>
-      <dt>"Wired, but cut off"</dt><dd>"{totals.cut_off}"</dd><dd>"waiting for the line"</dd>
+      <dt>"Cut off"</dt><dd>"{totals.cut_off}"</dd><dd>"wired, no line"</dd>
     </div>
-    <div><dt>"To inspect"</dt><dd>"{totals.to_inspect}"</dd><dd>"finished by the crew"</dd></div>
+    <div><dt>"To inspect"</dt><dd>"{totals.to_inspect}"</dd><dd>"finished"</dd></div>
     <div>
       <dt>"Work left"</dt>
       <dd>{in_hours(totals.hours_left)}</dd>

@@ -1,4 +1,6 @@
 .map { overflow: hidden; border-radius: var(--radius); background: var(--night); color: #c4d6d8 }
+.map-bar { padding: 0.5rem 0.5rem 0.5rem 1rem; min-height: 2.75rem; border-bottom: 1px solid #ffffff1c }
+.frame { height: min(70dvh, 105vw) }
 .sheet { display: block; width: 100%; background: var(--night) }
 path { fill: none; stroke-linecap: round; stroke-linejoin: round }
 text { fill: #c4d6d8; font-size: 11px; text-anchor: middle }
@@ -29,6 +31,10 @@ text { fill: #c4d6d8; font-size: 11px; text-anchor: middle }
 
 /* A thin wire is hard to press, so an invisible band lies over it. */
 .reach { stroke: transparent; stroke-width: 24 }
+.yard { fill: transparent }
+.marked .reach { stroke: #ffffff30 }
+.marked .yard { fill: #ffffff26; stroke: white; stroke-width: 1.25 }
+.marked text { fill: white; font-weight: 700 }
 .job:hover text, .job:focus-visible text { fill: white; text-decoration: underline }
 
 .legend {

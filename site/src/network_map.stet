@@ -1,49 +1,77 @@
 // The drawing of the village at night, in which a home that's ready is lit.
 import unicode
-import extra/zoomable { Zoomable }
+import extra/zoomable { Zoom, Zoomable }
+import ../../share/plans { JobId }
 import ../../share/status { Status }
+import ../../src/board { Marked }
 import ../../src/jobs { JobRow }
 import ./map_layout { Link, Spot, supply }
 
 // A small village is drawn on a sheet this wide, so that it isn't blown up to fill the screen.
 const least_width = 900
 
-pub view NetworkMap(rows: List<JobRow>) {
+pub view NetworkMap(rows: List<JobRow>, marked: Marked?) {
+  live marked_ids = if marked is some(it) { (it.jobs + it.homes).map(row => row.id) } else { [] }
   live sheet =
     map_layout.lay_out(rows.map(row => Link { id: row.id, kind: row.kind, feeder: row.feeder }))
   live width = max(@sheet.width, least_width)
+  live height = @sheet.height
   live connected = Set.of(rows.filter(row => row.status is :connected).map(row => row.id))
+  var zoom = Zoom()
+
+  // Names can be read at this scale, even on a phone.
+  live close_scale = F64(max(@width, @height)) / 420.0
+
+  fn zoom_to(id: JobId) {
+    end = @sheet.spots[rows.find_where(row => row.id == id) else return].end
+    @zoom = Zoom(scale: @close_scale, x: F64(end.x) / F64(@width), y: F64(end.y) / F64(@height))
+  }
 
   <div class="map dark">
-    <Zoomable label="The village's lines" most={F64(@width) / 200.0}>
-      <svg class="sheet" viewBox="0 0 {@width} {max(@sheet.height, 260)}">
-        for i, row in rows {
-          spot = @sheet.spots[i]
-          is_fed = if row.feeder is some(feeder) { @connected.has(feeder) } else { true }
+    <div class="row map-bar">
+      <h2>"The village's lines"</h2>
+      if marked is some(it) {
+        <button class="small ghost end" on.click={zoom_to(it.path.end)}>"Zoom to the path"</button>
+      }
+    </div>
+    <div class="frame">
+      <Zoomable
+        label="The village's lines"
+        zoom={edit @zoom}
+        most={@close_scale * 2.0}
+        fills={true}
+      >
+        <svg class="sheet" viewBox="0 0 {@width} {@height}">
+          for i, row in rows {
+            spot = @sheet.spots[i]
+            is_fed = if row.feeder is some(feeder) { @connected.has(feeder) } else { true }
 
-          // Several jobs share this wire, so it shows their feeder's state and not their own.
-          reach = if row.kind is :home { spot.end.x } else { spot.start.x }
-          <path
-            class="tap"
-            class.fed={is_fed}
-            d="M{spot.start.x} {spot.start.y} V{spot.end.y} H{reach}"
-          />
-        }
-        for i, row in rows { <DrawnJob row={row} spot={@sheet.spots[i]}/> }
-        <g class="supply" transform="translate({supply.x} {supply.y})">
-          <circle r="17"/>
-          <path d="M2 -11 L-7 2 H-1 L-2 11 L7 -2 H1 Z"/>
-          <text y="-26">"Supply"</text>
-        </g>
-      </svg>
-    </Zoomable>
+            // Several jobs share this wire, so it shows their feeder's state and not their own.
+            reach = if row.kind is :home { spot.end.x } else { spot.start.x }
+            <path
+              class="tap"
+              class.fed={is_fed}
+              d="M{spot.start.x} {spot.start.y} V{spot.end.y} H{reach}"
+            />
+          }
+          for i, row in rows {
+            <DrawnJob row={row} spot={@sheet.spots[i]} is_marked={@marked_ids.has(row.id)}/>
+          }
+          <g class="supply" transform="translate({supply.x} {supply.y})">
+            <circle r="17"/>
+            <path d="M2 -11 L-7 2 H-1 L-2 11 L7 -2 H1 Z"/>
+            <text y="-26">"Supply"</text>
+          </g>
+        </svg>
+      </Zoomable>
+    </div>
     <Legend/>
   </div>
 }
 
-view DrawnJob(row: JobRow, spot: Spot) {
+view DrawnJob(row: JobRow, spot: Spot, is_marked: Bool) {
   // A view that began with the link would make an HTML one, which a drawing doesn't show.
-  <g>
+  <g class.marked={is_marked}>
     <a
       href="/jobs/{row.id}"
       class="job is-{row.status.name}"
@@ -55,7 +83,7 @@ view DrawnJob(row: JobRow, spot: Spot) {
       }
       <g transform="translate({spot.end.x} {spot.end.y})">
         match row.kind {
-          :span => <text x={(spot.start.x - spot.end.x) / 2} y="-10">
+          :span => <text x={(spot.start.x - spot.end.x) / 2} y="-16">
             {shortened(row.name, 18)}
           </text>
           :pole => {
@@ -66,10 +94,11 @@ view DrawnJob(row: JobRow, spot: Spot) {
           }
           :home => {
             (first, rest) = row.name.trim().cut(' ')
+            <circle class="yard" cy="23" r="20"/>
             <path class="drop" d="M0 0 V9"/>
             <House status={row.status}/>
-            <text y="49">{shortened(first, 9)}</text>
-            <text y="61">{shortened(rest else "", 9)}</text>
+            <text y="53">{shortened(first, 9)}</text>
+            <text y="65">{shortened(rest else "", 9)}</text>
           }
         }
       </g>
@@ -101,6 +130,10 @@ view Legend() {
         if status is :cut_off { "Wired, but cut off" } else { "{status.label}" }
       </li>
     }
+    <li class="marked">
+      <svg viewBox="-22 2 44 36" aria-hidden="true"><path class="reach" d="M-10 22 H10"/></svg>
+      "Marked path"
+    </li>
   </ul>
 }
 

@@ -1,0 +1,48 @@
+// The path that's marked on the drawing, and the best few to choose from.
+import ../../src/board { Marked }
+import ../../src/paths { PathRow }
+import ./job_line { JobLine }
+import ./job_parts { in_homes, in_hours }
+
+pub fn gain(path: PathRow) -> Text {
+  if path.rate is none {
+    "{in_homes(path.homes)}, once inspected"
+  } else {
+    "{in_homes(path.homes)} for {in_hours(path.hours)}"
+  }
+}
+
+pub view Recommendation(marked: Marked) {
+  <div class="card stack recommendation">
+    <hgroup>
+      <p class="eyebrow">
+        if marked.path.rank == 1 { "Light these next" } else { "Ranked no. {marked.path.rank}" }
+      </p>
+      <h2>{gain(marked.path)}</h2>
+      <p class="gained">{marked.homes.map(home => home.name).join(", ")}</p>
+    </hgroup>
+    <ol class="list">
+      for row in marked.jobs { <JobLine row={row}/> }
+    </ol>
+  </div>
+}
+
+pub view BestPaths(best: List<PathRow>, marked: PathRow, on.pick: PathRow) {
+  <div class="best-paths">
+    <div class="row"><h2>"Best paths"</h2><small class="muted end">"homes an hour"</small></div>
+    for path in best {
+      <button
+        class="plain"
+        aria-label="Mark {path.title}"
+        aria-pressed={path.end == marked.end}
+        on.click={on.pick(path)}
+      >
+        <span class="rank">"{path.rank}"</span>
+        <span><strong>{path.title}</strong><small class="muted">{gain(path)}</small></span>
+        <span class="number">
+          if path.rate is some(rate) { "{rate}" } else { "Inspect" }
+        </span>
+      </button>
+    }
+  </div>
+}
