@@ -31,6 +31,7 @@ The work:
 ## Other rules that a user would notice
 - A path runs from the supply to one job. It gains each home that would become ready if all of its jobs passed, which includes cut-off homes on its side branches.
 - A path is listed only if its last job gains a home. Of two that gain as much for each hour, the one with more homes comes first, and then the one that's first in the drawing.
+- "Looking ahead" takes the best path ten times over. That's a guide, and needn't be the quickest way to light the whole village.
 - An estimate is from 0.1 to 999 hours, in tenths.
 - Sending back and reopening need a reason. A job that's sent back returns to whoever finished it, and one that's reopened is free for anyone to claim.
 - Whoever finished a job can take that back until it's inspected.

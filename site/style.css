@@ -86,5 +86,14 @@ h1 .badge { vertical-align: middle; letter-spacing: normal }
 }
 .best-paths button:hover, .best-paths [aria-pressed=true] { background: var(--secondary) }
 .best-paths strong { display: block; font-weight: 500 }
-.rank { display: grid; place-content: center; width: 1.6rem; height: 1.6rem; border-radius: 50%; background: var(--accent); font-size: 0.8rem; font-weight: 700 }
+.rank { display: grid; flex: none; place-content: center; width: 1.6rem; height: 1.6rem; border-radius: 50%; background: var(--accent); font-size: 0.8rem; font-weight: 700 }
 [aria-pressed=true] .rank { background: var(--lamp); color: #443000 }
+.best-paths > a { display: inline-block; margin: 0.5rem 0.6rem }
+
+/* Looking ahead */
+.turns > li { flex-wrap: wrap }
+.turns > li > div { flex: 1 1 16rem }
+.so-far p { margin-top: 0.25rem; color: var(--muted-foreground); font-size: 0.85rem }
+.lit-bar { display: flex; height: 0.7rem; overflow: hidden; border-radius: 1rem; background: var(--accent) }
+.lit-bar span { background: var(--lamp) }
+.lit-bar span + span { background: #e08a00 }

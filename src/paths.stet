@@ -1,7 +1,9 @@
 // The ranked paths, as a member is shown them.
 import fields
+import server/backend { User }
 import ../share/plans { Hours, JobId }
 import ./ranking { Path }
+import ./state { State }
 import ./village { Village }
 
 pub type Rate = Decimal(2)
@@ -42,4 +44,25 @@ pub fn shown(whole: Village, ranked: [Path]) -> List<PathRow> {
 fn title_of(whole: Village, path: Path) -> Text {
   last = whole.jobs[path.end].plan.name
   if path.jobs.size == 1 { last } else { "{whole.jobs[path.jobs[0]].plan.name} → {last}" }
+}
+
+// A path in the suggested order, with the hours spent and the homes ready once it has passed.
+pub data Turn { path: PathRow, total_hours: Hours, total_ready: Int }
+
+pub data Outlook { ranked: List<PathRow>, turns: List<Turn>, homes: Int }
+
+const turn_count = 10
+
+export query outlook(user: User, db: State) -> Outlook {
+  whole = Village(db.all_jobs(state.member(user)))
+  ready = whole.lines.ready_homes().size
+  var turns = List<Turn>(), total_hours: Hours = 0.0, total_ready: Int = ready
+  for path in shown(whole, ranking.in_turn(whole.lines, turn_count)) {
+    total_hours += path.hours
+    total_ready += path.homes
+    turns.push(Turn { path, total_hours, total_ready })
+  }
+
+  homes = whole.lines.nodes.count(node => node.is_home)
+  Outlook { ranked: shown(whole, ranking.ranked(whole.lines)), turns, homes }
 }

@@ -6,6 +6,7 @@ import ./account_mail
 import ./board
 import ./details
 import ./jobs
+import ./paths
 import ./people
 import ./planning
 import ./reset
@@ -24,6 +25,7 @@ pub fn add(edit router: backend.Router) {
   board.add_routes(edit router)
   details.add_routes(edit router)
   jobs.add_routes(edit router)
+  paths.add_routes(edit router)
   people.add_routes(edit router)
   planning.add_routes(edit router)
   reset.add_routes(edit router)

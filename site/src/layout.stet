@@ -44,6 +44,7 @@ pub view Shell(children: view()) in Layout {
       <a class="brand" href="/"><Icon name={icons.lightbulb}/>"Next Homes to Light"</a>
       <nav>
         <a href="/" aria-current={current("")}><Icon name={icons.utility_pole}/>"Board"</a>
+        <a href="/paths" aria-current={current("paths")}><Icon name={icons.route}/>"Paths"</a>
         <a href="/jobs" aria-current={current("jobs")}><Icon name={icons.list}/>"Jobs"</a>
         if @me.role is :foreman {
           <a href="/people" aria-current={current("people")}><Icon name={icons.users}/>"People"</a>

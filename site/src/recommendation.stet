@@ -44,5 +44,6 @@ pub view BestPaths(best: List<PathRow>, marked: PathRow, on.pick: PathRow) {
         </span>
       </button>
     }
+    <a href="/paths">"See every path"</a>
   </div>
 }
