@@ -56,6 +56,7 @@ h1 .badge { vertical-align: middle; letter-spacing: normal }
 .kinds { display: flex; flex-flow: row wrap; gap: 0.5rem 1.5rem }
 .field-pair { display: grid; grid-template-columns: repeat(auto-fit, minmax(12rem, 1fr)); gap: 1rem }
 
+.agenda { --gap: 2rem; align-content: start }
 .job-line { flex-wrap: wrap }
 .job-line > div:first-child { flex: 1 1 11rem }
 .job-line .job-link { margin-inline-end: 0.5rem }

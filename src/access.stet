@@ -13,6 +13,7 @@ pub fn member(user: User) -> Member {
   Member { id: user.id, role }
 }
 
+pub fn Member.inspects(self) -> Bool { @role is :inspector }
 pub fn Member.may_plan(self) -> Bool { @role is :foreman }
 
 pub check Planner { pub readonly id: Text }
@@ -37,6 +38,10 @@ pub fn State.job(self, _member: Member, id: JobId) -> Job { @saved_job(id) }
 // The newest comes first.
 pub fn State.history_of(self, _member: Member, id: JobId) -> List<(Int, Event)> {
   @history.all_with_key(it => it.job_id, id).reversed().to_list()
+}
+
+pub fn State.history_before(self, _member: Member, number: Int, count: Size) -> List<(Int, Event)> {
+  @history.all().before(number).reversed().limit(count).to_list()
 }
 
 // Returns why this member may not take a step, or none if they may. The queries ask this too, so

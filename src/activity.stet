@@ -1,4 +1,5 @@
 // The history, as a member is shown it.
+import server/backend { User }
 import ../share/history { Happening }
 import ../share/plans { JobId }
 import ./account
@@ -25,4 +26,15 @@ pub fn shown(db: State, events: [(Int, Event)]) -> List<EventRow> {
     at: event.at,
     fault: event.fault,
   })
+}
+
+// `older` is what to pass as `before` for the next page, if there is one.
+pub data EventPage { events: List<EventRow>, older: Int? }
+
+const page_size = 10
+
+export query recent(user: User, db: State, before: Int?) -> EventPage {
+  events = shown(db, db.history_before(state.member(user), before else Int.max_value(), page_size))
+  oldest = events.last()?.number else 1
+  EventPage { events, older: if oldest > 1 { oldest } else { none } }
 }

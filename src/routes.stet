@@ -3,6 +3,8 @@ import server/backend
 import server/http
 import ./account
 import ./account_mail
+import ./activity
+import ./agenda
 import ./board
 import ./details
 import ./jobs
@@ -22,6 +24,8 @@ pub fn config() -> http.Config {
 // A file's add_routes serves its queries and mutations.
 pub fn add(edit router: backend.Router) {
   account.add_routes(edit router)
+  activity.add_routes(edit router)
+  agenda.add_routes(edit router)
   board.add_routes(edit router)
   details.add_routes(edit router)
   jobs.add_routes(edit router)

@@ -14,6 +14,7 @@ import ./paths_screen
 import ./people_screen
 import ./reset_screens
 import ./sign_in { SignInForm }
+import ./work_screen
 
 const config = site.Config {}
 
