@@ -13,6 +13,7 @@ Each says what the app does until the owner decides otherwise.
 Who may see and do what:
 - A visitor, or someone who has joined and is waiting to be let in, sees nothing of the village and changes nothing in it.
 - The crew, the inspectors and the foreman see every job and its history.
+- A household's phone number is seen only by the foreman, the inspectors and whoever holds its job, until that passes. Only the foreman changes it, and that isn't put in the history.
 - Only the foreman lets people in and gives out roles.
 - Only the foreman adds, edits or removes a job.
 - Only the crew and the foreman claim jobs, each for themselves. Only whoever holds a job finishes it. They can hand it back, and the foreman can do that for them.

@@ -27,3 +27,8 @@ pub type Reason = Text
 // A job as someone saw it when they decided what to do. Every change gives it a new revision, so a
 // late press can't act on a job that has been changed and changed back.
 pub data JobVersion { key id: JobId, revision: Int }
+
+// A household's number, or "" if it has none.
+pub type Phone = Text
+  where it.size <= 20 and it.bytes.all(c => c is '0'..='9' | '+' | '-' | ' '),
+    "Enter a number such as 01712-345678."

@@ -51,6 +51,7 @@ h1 .badge { vertical-align: middle; letter-spacing: normal }
 .fault { display: block; color: var(--destructive); overflow-wrap: anywhere }
 .note { white-space: pre-line; overflow-wrap: anywhere }
 
+.phone-form { max-width: 26rem; align-items: end }
 .plan-form { max-width: 40rem }
 .plan-form .remove { margin-inline-end: auto; color: var(--destructive) }
 .kinds { display: flex; flex-flow: row wrap; gap: 0.5rem 1.5rem }

@@ -44,6 +44,21 @@ pub fn State.history_before(self, _member: Member, number: Int, count: Size) -> 
   @history.all().before(number).reversed().limit(count).to_list()
 }
 
+// Returns none if the household has no number, or if this member may not see it.
+pub fn State.phone_of(self, caller: Member, id: JobId) -> Phone? {
+  claim if result is not none {
+    caller.role is :foreman | :inspector
+      or (@jobs.row(id)?.stage is some(:claimed(worker) | :finished(worker))
+        and worker == caller.id)
+  }
+
+  saved = try @jobs.get(id)
+  is_holder = saved.worker() == caller.id and not saved.is_passed()
+  if not (is_holder or caller.may_plan() or caller.inspects()) { return none }
+  stored = try @phones.get(id)
+  stored.read(private_rows.read_as(phone_owner))
+}
+
 // Returns why this member may not take a step, or none if they may. The queries ask this too, so
 // the page offers only what the server would allow.
 pub fn Member.refusal(self, saved: Job, step: Step) -> Str? {

@@ -28,6 +28,7 @@ pub fn State.replan_job(edit self, caller: Planner, now: Moment, id: JobId, plan
   revision =
     @record(Event { job_id: id, job_name: plan.name, what: :edited, by: caller.id, at: now })
   @jobs.put(id, Job { ..saved, plan, revision })
+  if plan.kind != :home { @phones.remove(id) }
 }
 
 pub fn State.remove_job(edit self, caller: Planner, now: Moment, id: JobId) {
@@ -42,6 +43,13 @@ pub fn State.remove_job(edit self, caller: Planner, now: Moment, id: JobId) {
   })
 
   @jobs.remove(id)
+  @phones.remove(id)
+}
+
+// This isn't recorded, since the whole crew reads the history.
+pub fn State.set_phone(edit self, _caller: Planner, id: JobId, phone: Phone) {
+  if @saved_job(id).plan.kind != :home { fail calls.invalid("Only a house has a phone number.") }
+  if phone.is_blank() { @phones.remove(id) } else { @phones.put(id, Private(phone_owner, phone)) }
 }
 
 pub fn State.take_step(

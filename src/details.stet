@@ -1,6 +1,6 @@
 // One job, with its place in the network and its history.
 import server/backend { User }
-import ../share/plans { JobId, Plan }
+import ../share/plans { JobId, Phone, Plan }
 import ./activity { EventRow }
 import ./jobs { JobRow }
 import ./state { State }
@@ -9,6 +9,7 @@ import ./village { Village }
 pub data Details {
   row: JobRow,
   plan: Plan,
+  phone: Phone?,
   route: List<JobRow>,  // From the supply to this job.
   homes: List<JobRow>,  // Those that it feeds. A house feeds itself.
   events: List<EventRow>,
@@ -25,6 +26,7 @@ export query of_job(user: User, db: State, id: JobId) -> Details {
   Details {
     row: jobs.row_at(db, caller, whole, place),
     plan: saved.plan,
+    phone: db.phone_of(caller, id),
     route: jobs.rows_at(db, caller, whole, whole.lines.route_to(place)),
     homes: jobs.rows_at(db, caller, whole, whole.lines.homes_fed_by(place)),
     events: activity.shown(db, db.history_of(caller, id)),

@@ -10,6 +10,7 @@ import ./details
 import ./jobs
 import ./paths
 import ./people
+import ./phones
 import ./planning
 import ./reset
 import ./state { database }
@@ -31,6 +32,7 @@ pub fn add(edit router: backend.Router) {
   jobs.add_routes(edit router)
   paths.add_routes(edit router)
   people.add_routes(edit router)
+  phones.add_routes(edit router)
   planning.add_routes(edit router)
   reset.add_routes(edit router)
   work.add_routes(edit router)

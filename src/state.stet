@@ -7,9 +7,10 @@ part rules
 import calls
 import server/backend { User }
 import server/members
+import server/private_rows { Private }
 import server/saved_state
 import server/store
-import ../share/plans { JobId, Plan }
+import ../share/plans { JobId, Phone, Plan }
 import ./job { Event, Job, Stage, Step }
 import ./roles { Role }
 
@@ -30,11 +31,15 @@ EventIndexes is store.Indexes<Int, Event> {
   fn add_keys(edit self, _number: Int, event: Event) { @job_id.add(event.job_id) }
 }
 
+// The phone numbers belong to the village, and not to any one account.
+const phone_owner = "village"
+
 pub type State {
   // By user id. Show these to others, and not email addresses.
   pub names: store.Table<Text, UserName> = store.Table(),
   jobs: store.Table<JobId, Job, store.InMemory, JobIndexes> = store.Table(),
   history: store.Table<Int, Event, store.InMemory, EventIndexes> = store.Table(),  // from 1
+  phones: store.Table<JobId, Private<Phone>> = store.Table(),
   last_job_id: JobId = 0,
 }
 
@@ -59,7 +64,7 @@ pub State is saved_state.Stored {
   // Each `proved require` is proved for every mutation, including any that's added later.
   fn rules(before: State, after: State, edit tx: saved_state.Tx) {
     // A new table won't compile until it's listed here, which is the time to give it a rule.
-    State { names, jobs: _, history, last_job_id: _ } = after
+    State { names, jobs: _, history, phones, last_job_id: _ } = after
     role = roles.with_rank(tx.role)
 
     only_own_name = names.all_changes(before.names, (id, _, _) => id == tx.user_id)
@@ -100,6 +105,12 @@ pub State is saved_state.Stored {
       history.all_old_rows(before.history, _ => false),
     )
     proved require kept_history
+
+    kept_phones = tx.keeps_rule(
+      "only the foreman changes a phone number",
+      role is :foreman or phones.all_changes(before.phones, (_, _, _) => false),
+    )
+    proved require kept_phones
   }
 
   fn invariants(before: State, after: State, edit checks: saved_state.Checks) {

@@ -111,3 +111,9 @@ test "every job leads back to the supply" {
   looped = Job { plan: Plan { ..pole, feeder: each(2, 3) } }
   expect broken_by(:foreman, db => db.force(2, looped)).contains("leads back to the supply")
 }
+
+test "only the foreman changes a phone number" {
+  number = Private<Phone>(phone_owner, "017")
+  expect broken_by(:foreman, db => db.phones.put(1, number)) == ""
+  expect broken_by(:inspector, db => db.phones.put(1, number)).contains("a phone number")
+}

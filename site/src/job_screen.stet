@@ -1,11 +1,15 @@
 // One job: what to do about it, what it waits for, and who waits for it.
+import editing { Draft }
+import icons { Icon }
 import locale
-import ../../share/plans { JobId }
+import widgets/toasts
+import ../../share/plans { JobId, Phone }
 import ../../src/details
 import ../../src/jobs { JobRow }
+import ../../src/phones
 import ./event_list { EventList }
 import ./job_parts { KindIcon, StatusBadge, in_homes, in_hours }
-import ./layout { Shell }
+import ./layout { Field, Shell }
 import ./step_buttons { ReopenButton, StepButtons }
 
 view JobScreen(id: JobId) at "/jobs/{id}" in Shell {
@@ -31,6 +35,11 @@ view JobScreen(id: JobId) at "/jobs/{id}" in Shell {
     }
   </header>
   <Notices row={@row} route={@job.route}/>
+  if @job.may_plan and @row.kind is :home {
+    <PhoneForm id={id} phone={@job.phone else ""}/>
+  } else if @job.phone is some(phone) {
+    <p><a class="button" href="tel:{phone}"><Icon name={icons.phone}/>"Call {phone}"</a></p>
+  }
   <div class="columns">
     <section class="route">
       <h2>"From the supply"</h2>
@@ -62,6 +71,24 @@ view Notices(row: JobRow, route: List<JobRow>) {
     </p>
   }
   if not row.note.is_blank() { <p class="alert note">{row.note}</p> }
+}
+
+view PhoneForm(id: JobId, phone: Phone) {
+  var draft = Draft.of(phone)
+
+  <form
+    class="row phone-form"
+    edits={edit @draft}
+    key={id}
+    data-never-store=""
+    on.submit={
+      await Server.phones.set(id, form)
+      toasts.show("The number is saved.", kind: :success)
+    }
+  >
+    <Field label="Household's phone" type="tel" value={edit @draft} autocomplete="off"/>
+    <button>"Save number"</button>
+  </form>
 }
 
 view ShortList(rows: List<JobRow>) {

@@ -1,0 +1,58 @@
+import calls { ExportCall, Seen }
+import test_tabs
+import server/scenarios { anonymous }
+import server/two_worlds
+import ./details
+import ./fixtures { act, new_team, row_for, team_at_work }
+import ./main { play }
+import ./planning
+
+with scenarios
+
+fn setting(id: JobId, phone: Phone) -> ExportCall<Phone> {
+  Server.phones.set(id, Edit<Phone>.of("", phone))
+}
+
+test "a crew member sees a household's number only while they hold its job" with test_tabs {
+  play(() => {
+    team = team_at_work()
+    office = team.foreman.open_tab("/jobs/3")
+    office.type("Household's phone", "01712-345678")
+    office.click("Save number")
+
+    tab = team.salma.open_tab("/jobs/3")
+    expect not tab.received_text().contains("01712")
+    tab.click("Claim Babul")
+    expect tab.attribute("Call 01712-345678", "href") == "tel:01712-345678"
+    act(team.salma, :finish, 3)
+    expect team.nasrin.send(Server.details.of_job(3)).phone == "01712-345678"
+    act(team.nasrin, :pass, 3)
+    expect team.salma.send(Server.details.of_job(3)).phone is none
+  })
+}
+
+test "only the foreman sets a number, and only for a house" {
+  play(() => {
+    team = team_at_work()
+    expect team.nasrin.send(setting(3, "017")) fails e and e.kind is :forbidden
+    expect team.foreman.send(setting(1, "017")) fails e and e.message.contains("Only a house")
+    _ = team.foreman.send(setting(3, "017"))
+    team.foreman.send(Server.planning.remove(Seen.of(row_for(team.foreman, 3).version)))
+  })
+}
+
+test "nothing tells the rest of the crew a household's number" {
+  set_time_limit(5m)
+  two_worlds.run(play, worlds => {
+    team = new_team()
+    team.add(:home, "Amena", 2.0, none)
+    act(team.rafiq, :claim_job, 1)
+    _ = worlds.secretly_either(
+      owner: team.foreman,
+      outsiders: [team.salma, anonymous()],
+      () => team.foreman.post_call(setting(1, "01712-345678")),
+      () => team.foreman.post_call(setting(1, "01898-765432")),
+    )
+    _ = team.salma.send(Server.details.of_job(1))
+  })
+}
