@@ -1,9 +1,13 @@
+import calls { Edit, Seen }
 import server/access_test { Customer }
-import server/scenarios { anonymous }
+import server/scenarios { TestClient, anonymous }
 import server/two_worlds
+import ../share/plans { JobVersion, Phone, Plan }
 import ./account { joined, signed_in }
 import ./main { play }
 import ./people { invited }
+import ./phones
+import ./planning
 
 // This finds each export by itself, and fails if it serves someone whom it should refuse. Everyone
 // who has been let in works on the same village, so its jobs are shared.
@@ -27,7 +31,30 @@ test "only the foreman can tell what a member's email address is" with scenarios
       () => foreman.post_call(Server.people.invite("Ann", "ann@example.com", :crew)),
       () => foreman.post_call(Server.people.invite("Ann", "amy@example.com", :crew)),
     )
+    try_to_change_job([bo, anonymous()])
   })
+}
+
+test "someone who is waiting can't tell whether the village has any jobs" with scenarios {
+  set_time_limit(5m)
+  two_worlds.run(play, worlds => {
+    (foreman, stranger) = (signed_in("foreman"), joined("mal"))
+    adding = Server.planning.add(Plan { kind: :home, name: "Amena", hours: 2.0, feeder: none })
+    _ = worlds.secretly(
+      owner: foreman,
+      outsiders: [stranger, anonymous()],
+      () => foreman.post_call(adding),
+    )
+    try_to_change_job([stranger, anonymous()])
+  })
+}
+
+// two_worlds can't make up these calls by itself.
+fn try_to_change_job(outsiders: [TestClient]) {
+  for outsider in outsiders {
+    _ = outsider.post_call(Server.phones.set(1, Edit<Phone>.of("", "017")))
+    _ = outsider.post_call(Server.planning.remove(Seen.of(JobVersion { id: 1, revision: 1 })))
+  }
 }
 
 // This is called for each of two users, on one server. Both have joined, and are still waiting.

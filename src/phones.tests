@@ -53,6 +53,9 @@ test "nothing tells the rest of the crew a household's number" {
       () => team.foreman.post_call(setting(1, "01712-345678")),
       () => team.foreman.post_call(setting(1, "01898-765432")),
     )
-    _ = team.salma.send(Server.details.of_job(1))
+    seen = Seen.of(team.salma.send(Server.details.of_job(1)).row.version)
+    for outsider in [team.salma, anonymous()] {
+      _ = outsider.post_call(Server.planning.remove(seen))
+    }
   })
 }
