@@ -1,6 +1,6 @@
 import test_tabs { open_tab }
-import server/scenarios { TestClient, anonymous, checkpoint }
-import ./account { mailed_code, signed_in }
+import server/scenarios { TestClient, anonymous, becomes_true, checkpoint }
+import ./account { join_by_form, mailed_code, signed_in }
 import ./main { play }
 import ./people
 import ./reset
@@ -31,10 +31,22 @@ test "the foreman invites an inspector, moves them to the crew, and disables the
 
     ann = signed_in("ann")
     expect ann.send(Server.account.me()).role is :inspector
-    office.click("Make ann@example.com crew")
+    office.click("Change ann@example.com")
+    office.click("Make crew")
     expect ann.send(Server.account.me()).role is :crew
-    office.click("Disable ann@example.com")
+    office.click("Change ann@example.com")
+    office.click("Disable")
     expect ann.send(Server.account.me()) fails e and e.kind is :signed_out
+  })
+}
+
+test "a newcomer's board opens once the foreman lets them in" with scenarios, test_tabs {
+  play(() => {
+    newcomer = open_tab("/")
+    join_by_form(newcomer, "bo")
+    expect newcomer.is_visible("The foreman hasn't let you in yet.")
+    signed_in("foreman").open_tab("/people").click("Let bo@example.com in")
+    expect becomes_true(1m, () => newcomer.is_visible("No jobs yet"))
   })
 }
 
