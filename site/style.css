@@ -10,6 +10,7 @@
 @media (min-width: 60rem) { .shell > header { padding-inline: max(2.5rem, 50vw - 40.5rem) } }
 .brand svg { color: var(--lamp) }
 .account-link { color: inherit; text-decoration: none; flex-wrap: nowrap }
+@media (max-width: 60rem) { .account-link > :last-child { display: none } }
 
 .doorway { display: grid; min-height: 100dvh; grid-template-columns: 1fr 1fr }
 .doorway > header {
@@ -51,15 +52,17 @@ h1 .badge { vertical-align: middle; letter-spacing: normal }
 .fault { display: block; color: var(--destructive); overflow-wrap: anywhere }
 .note { white-space: pre-line; overflow-wrap: anywhere }
 
-.phone-form { max-width: 26rem; align-items: end }
-.plan-form { max-width: 40rem }
-.plan-form .remove { margin-inline-end: auto; color: var(--destructive) }
+.phone-form { max-width: 26rem }
+.phone-form > button { align-self: end }
+main > form.card { max-width: 40rem }
+form .remove { margin-inline-end: auto; color: var(--destructive) }
 .kinds { display: flex; flex-flow: row wrap; gap: 0.5rem 1.5rem }
 .field-pair { display: grid; grid-template-columns: repeat(auto-fit, minmax(12rem, 1fr)); gap: 1rem }
 
-.agenda { --gap: 2rem; align-content: start }
+.agenda { --gap: 1.25rem; align-content: start }
 .job-line { flex-wrap: wrap }
 .job-line > div:first-child { flex: 1 1 11rem }
+.job-line > .steps { flex: none; max-width: 100% }
 .job-line .job-link { margin-inline-end: 0.5rem }
 .job-line .remark { color: var(--primary-text) }
 
@@ -78,6 +81,7 @@ h1 .badge { vertical-align: middle; letter-spacing: normal }
 
 .recommendation .steps > button:not(.primary) { background: var(--lamp); color: #443000 }
 .recommendation { border-color: light-dark(#ecc75c, #6b5716); background: light-dark(#fff8df, #272208) }
+.recommendation ol { max-height: 19rem; overflow: hidden auto }
 .recommendation h2 { font-size: 1.5rem }
 .eyebrow { color: var(--warning); font-size: 0.75rem; font-weight: 700; letter-spacing: 0.07em; text-transform: uppercase }
 

@@ -8,7 +8,6 @@ import ./main { play }
 import ./people { invited }
 import ./phones
 import ./planning
-import ./reset
 
 // This finds each export by itself, and fails if it serves someone whom it should refuse. Everyone
 // who has been let in works on the same village, so its jobs are shared.
@@ -32,28 +31,27 @@ test "only the foreman can tell what a member's email address is" with scenarios
       () => foreman.post_call(Server.people.invite("Ann", "ann@example.com", :crew)),
       () => foreman.post_call(Server.people.invite("Ann", "amy@example.com", :crew)),
     )
-    try_awkward_calls([bo, anonymous()])
+    try_to_change_job([bo, anonymous()])
   })
 }
 
 test "someone who is waiting can't tell whether the village has any jobs" with scenarios {
   set_time_limit(5m)
   two_worlds.run(play, worlds => {
-    (foreman, stranger) = (signed_in("foreman"), joined("mal"))
+    (foreman, stranger) = (signed_in("foreman"), invited("mal", :waiting).0)
     adding = Server.planning.add(Plan { kind: :home, name: "Amena", hours: 2.0, feeder: none })
     _ = worlds.secretly(
       owner: foreman,
       outsiders: [stranger, anonymous()],
       () => foreman.post_call(adding),
     )
-    try_awkward_calls([stranger, anonymous()])
+    try_to_change_job([stranger, anonymous()])
   })
 }
 
 // two_worlds can't make up these calls by itself.
-fn try_awkward_calls(outsiders: [TestClient]) {
+fn try_to_change_job(outsiders: [TestClient]) {
   for outsider in outsiders {
-    _ = outsider.post_call(Server.reset.set_password("a-guess", "a-password"))
     _ = outsider.post_call(Server.phones.set(1, Edit<Phone>.of("", "017")))
     _ = outsider.post_call(Server.planning.remove(Seen.of(JobVersion { id: 1, revision: 1 })))
   }

@@ -80,3 +80,13 @@ test "nobody joins without the code that was mailed to their address" with scena
     expect anonymous().send(Server.account.sign_in("bo@example.com", "a-password")) fails _
   })
 }
+
+test "the first foreman gives their own name" with scenarios, test_tabs {
+  play(() => {
+    foreman = signed_in("foreman")
+    tab = foreman.open_tab("/account")
+    tab.type("Your name", "Abdul Karim")
+    tab.click("Save name")
+    expect foreman.send(Server.account.me()).name == "Abdul Karim"
+  })
+}

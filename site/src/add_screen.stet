@@ -27,7 +27,7 @@ view AddScreen(from: JobId? = none) at "/jobs/new" in Shell {
     </hgroup>
   </header>
   <form
-    class="card plan-form"
+    class="card"
     edits={edit @draft}
     key={1}
     on.submit={

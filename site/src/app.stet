@@ -3,7 +3,7 @@
 import calls { CallError }
 import site
 import ../../src/account
-import ./layout { Doorway }
+import ./layout { Doorway, Layout }
 import ./account_screen
 import ./add_screen
 import ./board_screen
@@ -20,10 +20,10 @@ const config = site.Config {}
 
 // This takes a screen's place if there's no such address, or if a query that the screen awaits is
 // refused.
-view ErrorPage(error: CallError) at else in Doorway {
+view ErrorPage(error: CallError) at else in Layout {
   // If a session has just ended, the layout is already offering a sign-in.
   if error.kind is :signed_out and not Server.session_ended {
-    <SignInForm/>
+    <Doorway><SignInForm/></Doorway>
   } else {
     <Refusal message={error.message}/>
   }
@@ -32,16 +32,13 @@ view ErrorPage(error: CallError) at else in Doorway {
 view Refusal(message: Str) {
   live me = Server.account.me()
 
-  // This opens the board as soon as the foreman lets them in.
-  task live { await Server.follow_changes() }
-
-  <h1>{message}</h1>
-  if @me?.role == :waiting {
-    <p class="muted">
-      "Tell the foreman that you've joined. The board will open here once you're in."
-    </p>
-    <button on.click={Server.sign_out("/")}>"Sign out"</button>
-  } else {
-    <a class="button" href="/">"Go to the board"</a>
-  }
+  <div class="empty">
+    <h1>{message}</h1>
+    if @me?.role == :waiting {
+      <p>"Tell the foreman that you've joined. The board will open here once you're in."</p>
+      <button on.click={Server.sign_out("/")}>"Sign out"</button>
+    } else {
+      <a class="button" href="/">"Go to the board"</a>
+    }
+  </div>
 }

@@ -18,7 +18,7 @@ view EditScreen(id: JobId) at "/jobs/{id}/edit" in Shell {
   <title>"Edit {@job.row.name}"</title>
   <h1>"Edit {@job.row.name}"</h1>
   <form
-    class="card plan-form"
+    class="card"
     edits={edit @draft}
     key={id}
     on.submit={

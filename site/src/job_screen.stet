@@ -28,9 +28,9 @@ view JobScreen(id: JobId) at "/jobs/{id}" in Shell {
     <StepButtons row={@row}/>
     if @row.steps.has(:reopen) { <ReopenButton row={@row} homes={@job.homes}/> }
     if @job.may_plan {
-      <a class="button ghost" href="/jobs/{id}/edit">"Edit"</a>
+      <a class="button" href="/jobs/{id}/edit">"Edit"</a>
       if @row.kind != :home {
-        <a class="button ghost" href="/jobs/new?from={id}">"Add a job from here"</a>
+        <a class="button" href="/jobs/new?from={id}">"Add a job from here"</a>
       }
     }
   </header>

@@ -22,7 +22,9 @@ pub view Layout(children: view()) {
 }
 
 // Goes round the screens for people who aren't in yet.
-pub view Doorway(children: view()) in Layout {
+pub view VisitorLayout(children: view()) in Layout { <Doorway>children()</Doorway> }
+
+pub view Doorway(children: view()) {
   <div class="doorway">
     <header>
       <Icon name={icons.lightbulb}/>
@@ -53,7 +55,7 @@ pub view Shell(children: view()) in Layout {
       </nav>
       <a class="row account-link" href="/account" aria-label="Your account">
         <Avatar name={@me.name}/>
-        <span class="wide-only">{@me.name}</span>
+        <span>{@me.name}</span>
       </a>
     </header>
     <main class="flow">children()</main>

@@ -32,14 +32,16 @@ text { fill: #c4d6d8; font-size: 11px; text-anchor: middle }
 /* A thin wire is hard to press, so an invisible band lies over it. */
 .reach { stroke: transparent; stroke-width: 24 }
 .yard { fill: transparent }
-.marked .reach { stroke: #ffffff30 }
+.marked .reach { stroke: #38494f; mix-blend-mode: lighten }
+.marked .is-open { --ink: #dbe7ea }
 .marked .yard { fill: #ffffff26; stroke: white; stroke-width: 1.25 }
 .marked text { fill: white; font-weight: 700 }
 .job:hover text, .job:focus-visible text { fill: white; text-decoration: underline }
 
 .legend {
-  display: flex; flex-wrap: wrap; gap: 0.25rem 1rem; margin: 0; padding: 0.6rem 1rem;
-  border-top: 1px solid #ffffff1c; font-size: 0.8rem; list-style: none;
+  display: flex; flex-wrap: wrap; gap: 0.25rem 0.75rem; margin: 0; padding: 0.6rem 1rem;
+  border-top: 1px solid #ffffff1c; font-size: 0.75rem; list-style: none;
 }
 .legend li { display: flex; align-items: center; gap: 0.35rem; margin: 0 }
 .legend svg { width: 1.6rem; height: 1.4rem; overflow: visible }
+.caution { max-width: none; padding: 0 1rem 0.6rem; font-size: 0.75rem }

@@ -66,6 +66,7 @@ pub view NetworkMap(rows: List<JobRow>, marked: Marked?) {
       </Zoomable>
     </div>
     <Legend/>
+    <p class="caution">"This shows inspections, not voltage. Test any line before you touch it."</p>
   </div>
 }
 

@@ -36,14 +36,14 @@ view WorkScreen(edit before: Int? = none) at "/work" in Shell {
 }
 
 view WiringLists(wiring: Wiring) {
-  <section class="in-hand">
+  <section class="card in-hand">
     <h2>"In your hands"</h2>
     if wiring.in_hand.is_empty() { <p class="muted">"You don't hold any jobs."</p> }
     <ul class="list">
       for row in wiring.in_hand { <JobLine row={row}/> }
     </ul>
   </section>
-  <section class="suggested">
+  <section class="card suggested">
     <h2>"Worth claiming next"</h2>
     if wiring.suggested.is_empty() { <p class="muted">"There's nothing to claim."</p> }
     <ul class="list">
@@ -51,7 +51,7 @@ view WiringLists(wiring: Wiring) {
     </ul>
   </section>
   if not wiring.finished.is_empty() {
-    <section class="with-inspector">
+    <section class="card with-inspector">
       <h2>"Waiting for the inspector"</h2>
       <ul class="list">
         for row in wiring.finished { <JobLine row={row}/> }
@@ -69,7 +69,7 @@ fn worth(suggestion: Suggestion) -> Text {
 }
 
 view InspectionQueue(queue: List<Inspection>) {
-  <section class="queue">
+  <section class="card queue">
     <h2>"To inspect"</h2>
     if queue.is_empty() { <p class="muted">"Nothing is waiting for inspection."</p> }
     <ul class="list">
