@@ -1,0 +1,84 @@
+#!/usr/bin/env python3
+"""Lists 2,000 jobs through the built server, restarts it, and checks each screen's figures."""
+import contextlib
+import http.client
+import json
+import os
+import subprocess
+import tempfile
+import time
+
+LINES, POLES_PER_LINE, HOMES_PER_POLE = 10, 40, 3
+EMAIL, PASSWORD = "foreman@example.com", "a-long-enough-password"
+headers = {"content-type": "application/json", "origin": os.environ["URL"].rstrip("/")}
+
+
+def request(method, path, body=None):
+    connection = http.client.HTTPConnection("127.0.0.1", int(os.environ["PORT"]), timeout=60)
+    with contextlib.closing(connection):
+        connection.request(method, path, body, headers)
+        reply = connection.getresponse()
+        text = reply.read()
+    assert reply.status == 200, (path, reply.status, text)
+    if cookie := reply.getheader("set-cookie"):
+        headers["cookie"] = cookie.split(";")[0]
+    return text
+
+
+def call(export, **arguments):
+    return json.loads(request("POST", f"/_calls/{export}", json.dumps(arguments)))
+
+
+def timed(export, **arguments):
+    start = time.monotonic()
+    result = call(export, **arguments)
+    print(f"{export} took {time.monotonic() - start:.2f} s")
+    return result
+
+
+@contextlib.contextmanager
+def server(folder, **settings):
+    process = subprocess.Popen([os.environ["PROGRAM"]], env={**os.environ, "DATA": folder, **settings})
+    try:
+        for _ in range(300):
+            with contextlib.suppress(ConnectionError):
+                request("GET", "/healthz")
+                break
+            time.sleep(0.1)
+        yield
+    finally:
+        process.terminate()
+        process.wait()
+
+
+def add(kind, feeder):
+    return call("planning/add", plan={"kind": kind, "name": kind, "hours": 2, "feeder": feeder})
+
+
+def list_village():
+    for _ in range(LINES):
+        pole = None
+        for _ in range(POLES_PER_LINE):
+            pole = add("pole", add("span", pole))
+            for _ in range(HOMES_PER_POLE):
+                add("home", pole)
+
+
+def check_screens():
+    board = timed("board/overview", chosen=None)
+    assert len(board["rows"]) == 2000 and board["totals"]["homes"] == 1200
+    assert float(board["totals"]["hours_left"]) == 4000
+
+    # The nearest home needs a span, a pole and its own wiring, and the farthest needs a whole line.
+    ranked = timed("paths/outlook")["ranked"]
+    assert len(ranked) == 1200
+    assert (float(ranked[0]["hours"]), float(ranked[-1]["hours"])) == (6, 162)
+    assert len(timed("details/of_job", id=2000)["route"]) == 81
+
+
+with tempfile.TemporaryDirectory() as data:
+    with server(data, ADMIN_EMAIL=EMAIL, ADMIN_PASSWORD=PASSWORD):
+        call("account/sign_in", email=EMAIL, password=PASSWORD)
+        list_village()
+    with server(data):
+        check_screens()
