@@ -39,6 +39,13 @@ pub spec fn Network.is_live(self, end: Int) -> Bool {
   }
 }
 
+// Whether these are places in the network, in order, so that none can be counted twice.
+pub spec fn Network.has_each_once(self, places: [Size]) -> Bool {
+  every i, place in places {
+    place < @nodes.size and every j in 0..i { places[j] < place }
+  }
+}
+
 // Says of each job whether it has passed, along with every job back to the supply.
 pub fn Network.live_jobs(self) -> List<Bool> {
   claim result.size == @nodes.size
@@ -89,8 +96,7 @@ pub fn Network.homes_among(self, is_chosen: [Bool]) -> List<Size> {
     result.has(home) == (@nodes[home].is_home and is_chosen[home])
   }
 
-  // No home is counted twice.
-  claim every i, home in result { home < @nodes.size and (i == 0 or result[i - 1] < home) }
+  claim @has_each_once(result)
 
   var homes = List<Size>()
   for place, node in @nodes {
@@ -104,12 +110,17 @@ pub fn Network.homes_among(self, is_chosen: [Bool]) -> List<Size> {
 pub fn Network.route_to(self, end: Size) -> List<Size> {
   require end < @nodes.size
   claim every job in 0..@nodes.size { result.has(job) == @is_on_route(job, end) }
+  claim @has_each_once(result)
 
   var route: List<Size> = [end], nearest = end
   while @nodes[nearest].feeder is some(feeder) {
     invariant nearest < @nodes.size and route.has(nearest)
     invariant every job in 0..@nodes.size {
       @is_on_route(job, end) == (route.has(job) or @is_on_route(job, nearest))
+    }
+
+    invariant every i, job in route {
+      nearest <= job <= end and every j in 0..i { route[j] > job }
     }
 
     route.push(feeder)

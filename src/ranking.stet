@@ -40,7 +40,9 @@ pub fn path_to(lines: Network, end: Size) -> Path {
 }
 
 spec fn is_accurate(lines: Network, path: Path) -> Bool {
-  path.effort == path.jobs.sum(job => lines.nodes.get(job)?.effort_left else 0)
+  lines.has_each_once(path.homes)
+    and lines.has_each_once(path.jobs)
+    and path.effort == path.jobs.sum(job => lines.nodes.get(job)?.effort_left else 0)
     and every job in 0..lines.nodes.size {
       path.homes.has(job) == gains(lines, path.end, job)
         and path.jobs.has(job)

@@ -32,7 +32,8 @@ fn may_move(from: Stage, to: Stage, person: Str, role: Role) -> Bool {
 fn passes_only_others_work(before: State, after: State, person: Text) -> Bool {
   after.jobs.all_changes(before.jobs, (_, was, now) => {
     (some(earlier), some(later)) = (was, now) else return true
-    earlier.is_passed() or not later.is_passed() or not earlier.workers.has(person)
+    is_being_passed = earlier.stage is not :passed(_, _) and later.stage is :passed(_, _)
+    not (is_being_passed and earlier.workers.has(person))
   })
 }
 
