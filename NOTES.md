@@ -33,6 +33,8 @@ The work:
 - A path runs from the supply to one job. It gains each home that would become ready if all of its jobs passed, which includes cut-off homes on its side branches.
 - A path is listed only if its last job gains a home. Of two that gain as much for each hour, the one with more homes comes first, and then the one that's first in the drawing.
 - "Looking ahead" takes the best path ten times over. That's a guide, and needn't be the quickest way to light the whole village.
+- My work offers the crew up to eight open jobs, in the order of the best path that each is on. It shows an inspector first the job whose pass would make the most homes ready.
+- Jobs can be claimed and passed in any order, whether or not their feeder is done.
 - An estimate is from 0.1 to 999 hours, in tenths.
 - Sending back and reopening need a reason. A job that's sent back returns to whoever finished it, and one that's reopened is free for anyone to claim.
 - Whoever finished a job can take that back until it's inspected.
