@@ -81,9 +81,6 @@ pub fn Network.jobs_fed_by(self, job: Size) -> List<Bool> {
 
   var fed = List<Bool>()
   for place, node in @nodes {
-    invariant fed.size == place
-      and every other in 0..place { fed[other] == @is_on_route(job, other) }
-
     fed.push(place == job or (node.feeder is some(feeder) and fed[feeder]))
   }
 

@@ -21,6 +21,8 @@ pub fn path_to(lines: Network, end: Size) -> Path {
 
   jobs = lines.route_to(end).filter(job => not lines.nodes[job].is_passed)
   finished = lines.with_passed(jobs)
+
+  // Passing a job moves no line, so every home keeps its route.
   prove every home in 0..lines.nodes.size {
     every job: Int {
       lines.is_on_route(job, home) == finished.is_on_route(job, home)
