@@ -48,10 +48,12 @@ test "the board ranks the paths, and marks the jobs and homes of the one that's 
       == ["Habib", "School span", "Ghat span → Ghat pole", "School span → Faruk", "Babul"]
     expect tab.texts(css(".best-paths .number")) == ["Inspect", "0.75", "0.67", "0.57", "0.40"]
     expect tab.texts(css(".recommendation h2")) == ["1 home, once inspected"]
+    expect tab.texts(css(".eyebrow"))[0].lower_ascii() == "light these next"
     expect tab.texts(css(".marked .job")) == ["Habib"]
 
     tab.click("Mark School span → Faruk")
     expect tab.texts(css(".recommendation h2")) == ["4 homes for 7 h"]
+    expect tab.texts(css(".eyebrow"))[0].lower_ascii() == "ranked no. 4"
     expect tab.texts(css(".gained")) == ["Chandni, Dulal, Eshita, Faruk"]
     expect tab.texts(css(".recommendation a")) == ["School span", "Faruk"]
     expect tab.texts(css(".marked .job")) == ["School span", "Chandni", "Dulal", "Eshita", "Faruk"]

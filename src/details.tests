@@ -72,6 +72,11 @@ test "reopening first names the homes that will stop being ready" {
     tab.click(css("dialog .danger"))
     expect tab.texts(css(".fed-homes .badge")) == ["Cut off", "Cut off", "Cut off", "Open"]
     expect team.ready_homes() == ["Amena"] and tab.count(css("dialog")) == 0
+
+    // Homes that are already cut off have nothing to lose.
+    tab.visit("/jobs/1")
+    tab.click("Reopen Bazar pole")
+    expect tab.is_visible("1 home will stop being ready until it passes again: Amena.")
   })
 }
 

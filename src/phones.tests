@@ -41,6 +41,16 @@ test "only the foreman sets a number, and only for a house" {
   })
 }
 
+test "a house that turns out to be a pole loses its number" {
+  play(() => {
+    foreman = team_at_work().foreman
+    _ = foreman.send(setting(3, "017"))
+    house = foreman.send(Server.details.of_job(3)).plan
+    _ = foreman.send(Server.planning.update(3, Edit.of(house, plans.Plan { ..house, kind: :pole })))
+    expect foreman.send(Server.details.of_job(3)).phone is none
+  })
+}
+
 test "nothing tells the rest of the crew a household's number" {
   set_time_limit(5m)
   two_worlds.run(play, worlds => {
