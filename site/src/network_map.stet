@@ -8,7 +8,7 @@ import ../../src/jobs { JobRow }
 import ./map_layout { Link, Spot, supply }
 
 // A small village is drawn on a sheet this wide, so that it isn't blown up to fill the screen.
-const least_width = 900
+const least_width = 500
 
 pub view NetworkMap(rows: List<JobRow>, marked: Marked?) {
   live marked_ids = if marked is some(it) { (it.jobs + it.homes).map(row => row.id) } else { [] }
