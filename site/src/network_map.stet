@@ -20,7 +20,7 @@ pub view NetworkMap(rows: List<JobRow>, marked: Marked?) {
   var zoom = Zoom()
 
   // Names can be read at this scale, even on a phone.
-  live close_scale = F64(max(@width, @height)) / 420.0
+  live close_scale = max(2.0, F64(max(@width, @height)) / 420.0)
 
   fn zoom_to(id: JobId) {
     end = @sheet.spots[rows.find_where(row => row.id == id) else return].end
