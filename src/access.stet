@@ -19,6 +19,8 @@ pub fn Member.may_plan(self) -> Bool { @role is :foreman }
 pub check Planner { pub readonly id: Text }
 
 pub fn Member.as_planner(self) -> Planner {
+  claim succeeds == (@role is :foreman)
+
   if not @may_plan() {
     fail calls.forbidden("Only the foreman can change the list of jobs.")
   }
@@ -34,6 +36,9 @@ pub fn State.may_remove(self, caller: Member, id: JobId) -> Bool {
 pub fn State.all_jobs(self, _member: Member) -> Map<JobId, Job> { @jobs.all().to_map() }
 
 pub fn State.job(self, _member: Member, id: JobId) -> Job { @saved_job(id) }
+
+// For claims in other modules. Code can't call it.
+pub spec fn State.job_numbered(self, id: JobId) -> Job? { @jobs.row(id) }
 
 // The newest comes first.
 pub fn State.history_of(self, _member: Member, id: JobId) -> List<(Int, Event)> {
@@ -59,18 +64,25 @@ pub fn State.phone_of(self, caller: Member, id: JobId) -> Phone? {
   stored.read(private_rows.read_as(phone_owner))
 }
 
+// Who may take each step, as NOTES.md has it.
+pub spec fn may_take(person: Str, role: Role, saved: Job, step: Step) -> Bool {
+  does_wiring = role is :crew | :foreman
+  match (step, saved.stage) {
+    (:claim_job, :open) => does_wiring
+    (:hand_back, :claimed(holder)) => role is :foreman or (holder == person and role != :waiting)
+    (:finish, :claimed(holder)) | (:resume, :finished(holder)) => does_wiring and holder == person
+    (:pass, :finished(_)) => role is :inspector and not saved.workers.has(person)
+    (:send_back, :finished(_)) => role is :inspector
+    (:reopen, :passed(_, _)) => role is :inspector | :foreman
+    else => false
+  }
+}
+
 // Returns why this member may not take a step, or none if they may. The queries ask this too, so
 // the page offers only what the server would allow.
 pub fn Member.refusal(self, saved: Job, step: Step) -> Str? {
-  // The rules would all hold if every step were refused, so these say exactly when two are allowed.
-  claim if step is :pass {
-    (result is none)
-      == (@role is :inspector and saved.stage is :finished(_) and not saved.workers.has(@id))
-  }
-
-  claim if step is :claim_job {
-    (result is none) == (@role is :crew | :foreman and saved.stage is :open)
-  }
+  // The rules would all hold if every step were refused, so this says exactly when each is allowed.
+  claim if @role != :waiting { (result is none) == may_take(@id, @role, saved, step) }
 
   if role_refusal(step, @role) is some(reason) { return reason }
   if not saved.stage.allows(step) { return stage_refusal(saved.stage, step) }

@@ -2,26 +2,42 @@
 import calls { Seen }
 import server/backend { Now, User }
 import ../share/plans { JobVersion, Reason }
-import ./job { Step }
+import ./job { Stage, Step }
+import ./roles
 import ./state { State }
 
 export mutation claim_job(user: User, now: Now, edit db: State, seen: Seen<JobVersion>) {
+  claim succeeds == is_valid(old db, user, seen, :claim_job)
+  claim if succeeds { stage_of(db, seen) == some(:claimed(user.id)) }
+
   decide(user, now, edit db, seen, :claim_job)
 }
 
 export mutation hand_back(user: User, now: Now, edit db: State, seen: Seen<JobVersion>) {
+  claim succeeds == is_valid(old db, user, seen, :hand_back)
+  claim if succeeds { stage_of(db, seen) is some(:open) }
+
   decide(user, now, edit db, seen, :hand_back)
 }
 
 export mutation finish(user: User, now: Now, edit db: State, seen: Seen<JobVersion>) {
+  claim succeeds == is_valid(old db, user, seen, :finish)
+  claim if succeeds { stage_of(db, seen) == some(:finished(user.id)) }
+
   decide(user, now, edit db, seen, :finish)
 }
 
 export mutation resume(user: User, now: Now, edit db: State, seen: Seen<JobVersion>) {
+  claim succeeds == is_valid(old db, user, seen, :resume)
+  claim if succeeds { stage_of(db, seen) == some(:claimed(user.id)) }
+
   decide(user, now, edit db, seen, :resume)
 }
 
 export mutation pass(user: User, now: Now, edit db: State, seen: Seen<JobVersion>) {
+  claim succeeds == is_valid(old db, user, seen, :pass)
+  claim if succeeds { stage_of(db, seen) is some(:passed(_, _)) }
+
   decide(user, now, edit db, seen, :pass)
 }
 
@@ -32,6 +48,9 @@ export mutation send_back(
   seen: Seen<JobVersion>,
   reason: Reason,
 ) {
+  claim succeeds == is_valid(old db, user, seen, :send_back)
+  claim if succeeds { stage_of(db, seen) is some(:claimed(_)) }
+
   decide(user, now, edit db, seen, :send_back, reason)
 }
 
@@ -42,7 +61,21 @@ export mutation reopen(
   seen: Seen<JobVersion>,
   reason: Reason,
 ) {
+  claim succeeds == is_valid(old db, user, seen, :reopen)
+  claim if succeeds { stage_of(db, seen) is some(:open) }
+
   decide(user, now, edit db, seen, :reopen, reason)
+}
+
+// Whether this person may take the step, and saw the job as it is now.
+spec fn is_valid(db: State, user: User, seen: Seen<JobVersion>, step: Step) -> Bool {
+  db.job_numbered(seen.value.id) is some(saved)
+    and saved.revision == seen.value.revision
+    and state.may_take(user.id, roles.with_rank(user.role), saved, step)
+}
+
+spec fn stage_of(db: State, seen: Seen<JobVersion>) -> Stage? {
+  db.job_numbered(seen.value.id)?.stage
 }
 
 fn decide(
