@@ -6,10 +6,12 @@ fn keeps_plans(before: State, after: State) -> Bool {
   after.jobs.all_changes(before.jobs, (_, was, now) => was?.plan == now?.plan)
 }
 
-// A job that's being added or removed counts as open.
+// A job starts out open.
 fn moves_in_order(before: State, after: State, person: Str, role: Role) -> Bool {
   after.jobs.all_changes(before.jobs, (_, was, now) => {
-    may_move(was?.stage else :open, now?.stage else :open, person, role)
+    later = now else return true
+    earlier = was else return later.stage is :open
+    may_move(earlier.stage, later.stage, person, role)
   })
 }
 
@@ -51,6 +53,17 @@ fn keeps_built_work(before: State, after: State) -> Bool {
     (some(earlier), some(later)) = (was, now) else return true
     is_in_place = earlier.plan.feeder == later.plan.feeder and earlier.plan.kind == later.plan.kind
     is_in_place or earlier.stage is :open | :claimed(_)
+  })
+}
+
+fn removes_only_open_jobs(before: State, after: State) -> Bool {
+  after.jobs.all_changes(before.jobs, (_, was, now) => now is not none or was?.stage is some(:open))
+}
+
+// The counter never goes back, and it has passed every number that was ever given out.
+fn uses_new_numbers(before: State, after: State) -> Bool {
+  after.last_job_id >= before.last_job_id and after.jobs.all_changes(before.jobs, (id, was, _) => {
+    was is not none or before.last_job_id < id <= after.last_job_id
   })
 }
 

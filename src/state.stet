@@ -96,6 +96,14 @@ pub State is saved_state.Stored {
       tx.keeps_rule("built work stays where it was built", keeps_built_work(before, after))
     proved require kept_in_place
 
+    kept_begun =
+      tx.keeps_rule("a job is removed only while it's open", removes_only_open_jobs(before, after))
+    proved require kept_begun
+
+    kept_numbers =
+      tx.keeps_rule("a job's number is never used again", uses_new_numbers(before, after))
+    proved require kept_numbers
+
     kept_record =
       tx.keeps_rule("every change to a job is recorded", records_changes(before, after, tx.user_id))
     proved require kept_record

@@ -13,15 +13,24 @@ fn pole_at(stage: Stage) -> Job {
 fn State.force(edit self, id: JobId, changed: Job?, by: Text = "ali") {
   revision = @record(Event { job_id: id, job_name: "Pole", what: :edited, by, at: Moment.epoch() })
   if changed is some(kept) { @jobs.put(id, Job { ..kept, revision }) } else { @jobs.remove(id) }
+  @last_job_id = max(@last_job_id, id)
 }
 
-// Returns the first rule that Ali, in this role, would break by an edit, or "" if there's none. Job
-// 1 starts at `stage`, and job 2 feeds job 3.
+// Job 1 is at `stage`, and job 2 feeds job 3.
+fn three_poles(stage: Stage) -> State {
+  var db = State {}
+  db.force(1, pole_at(stage))
+  db.force(2, Job { plan: pole })
+  db.force(3, Job { plan: Plan { ..pole, feeder: 2 } })
+  db
+}
+
 fn broken_by(role: Role, stage: Stage = :open, make_edit: fn(edit State)) -> Text {
-  var before = State {}
-  before.force(1, pole_at(stage))
-  before.force(2, Job { plan: pole })
-  before.force(3, Job { plan: Plan { ..pole, feeder: 2 } })
+  broken_after(three_poles(stage), role, make_edit)
+}
+
+// Returns the first rule that Ali, in this role, would break by an edit, or "" if there's none.
+fn broken_after(before: State, role: Role, make_edit: fn(edit State)) -> Text {
   var after = copy before, tx = saved_state.fake_tx("ali", Moment.epoch(), role.rank())
   make_edit(edit after)
   saved_state.run_rules(before, after, edit tx)
@@ -65,6 +74,11 @@ test "each step is taken in order, by the right person" {
   for (role, from, to) in wrong_moves { expect broken_by_move(role, from, to).contains("in order") }
 }
 
+test "a new job starts out open" {
+  claimed = pole_at(:claimed("ali"))
+  expect broken_by(:foreman, db => db.force(4, claimed)).contains("in order")
+}
+
 test "nobody passes their own work, even by leaving themselves off its workers" {
   var before = State {}
   before.jobs.put(1, Job { plan: pole, stage: :finished("bina"), workers: ["ali", "bina"] })
@@ -88,6 +102,30 @@ test "built work stays where it was built" {
   expect broken_by(:foreman, stage, db => db.force(1, moved)).contains("built work stays")
   renamed = Job { ..pole_at(stage), plan: Plan { ..pole, name: "Mosque pole" } }
   expect broken_by(:foreman, stage, db => db.force(1, renamed)) == ""
+}
+
+test "not even the foreman removes a job that's claimed, finished or passed" {
+  stage: Stage =
+    each(:claimed("ali"), :claimed("bina"), :finished("bina"), :passed("bina", "chand"))
+  expect broken_by(:foreman, stage, db => db.force(1, none)).contains("only while it's open")
+}
+
+test "a job's number is never used again" {
+  expect broken_by(:foreman, db => db.force(4, Job { plan: pole })) == ""
+  expect broken_by(:foreman, db => { db.last_job_id = 2 }).contains("never used again")
+
+  // The next job would get this one's number.
+  uncounted = broken_by(:foreman, db => {
+    db.force(4, Job { plan: pole })
+    db.last_job_id = 3
+  })
+
+  expect uncounted.contains("never used again")
+
+  var before = three_poles(:open)
+  before.force(3, none)
+  expect broken_after(before, :foreman, db => db.force(3, Job { plan: pole }))
+    .contains("never used again")
 }
 
 test "every change to a job is recorded under its maker's name, for good" {
