@@ -78,6 +78,44 @@ fn records_changes(before: State, after: State, person: Str) -> Bool {
   })
 }
 
+// Each new line has to be the one that its job points to, so no change gets a second line.
+fn records_truly(before: State, after: State, role: Role, time: Moment) -> Bool {
+  after.history.all_changes(before.history, (number, earlier_line, line) => {
+    (none, some(event)) = (earlier_line, line) else return true
+    (was, now) = (before.jobs.get(event.job_id), after.jobs.get(event.job_id))
+    number == (now?.revision else after.history.size())
+      and what_happened(was, now, role) == event.what
+      and event.job_name == (now?.plan.name else was?.plan.name else "")
+      and event.at == time
+      and gives_reason(event, now)
+  })
+}
+
+// Returns none if nothing happened, or if more did than one line can say.
+fn what_happened(was: Job?, now: Job?, role: Role) -> Happening? {
+  earlier = was else return now.map(_ => Happening.added)
+  later = now else return :removed
+  if earlier.plan != later.plan {
+    return if earlier.stage == later.stage { :edited } else { none }
+  }
+
+  match (earlier.stage, later.stage) {
+    (:open, :claimed(_)) => :claimed
+    (:claimed(_), :open) => :handed_back
+    (:claimed(_), :finished(_)) => :finished
+    (:finished(_), :claimed(_)) => if role is :inspector { :sent_back } else { :resumed }
+    (:finished(_), :passed(_, _)) => :passed
+    (:passed(_, _), :open) => :reopened
+    else => none
+  }
+}
+
+// Only sending back and reopening have a reason, and it's the one that the job then shows.
+fn gives_reason(event: Event, now: Job?) -> Bool {
+  if event.what is not (:sent_back | :reopened) { return event.fault.is_empty() }
+  not event.fault.is_blank() and now?.fault == event.fault
+}
+
 fn has_sound_feeders(before: State, after: State) -> Bool {
   after.jobs.all_new_values(
     before.jobs,

@@ -10,6 +10,7 @@ import server/members
 import server/private_rows { Private }
 import server/saved_state
 import server/store
+import ../share/history { Happening }
 import ../share/plans { JobId, Phone, Plan }
 import ./job { Event, Job, Stage, Step }
 import ./roles { Role }
@@ -107,6 +108,12 @@ pub State is saved_state.Stored {
     kept_record =
       tx.keeps_rule("every change to a job is recorded", records_changes(before, after, tx.user_id))
     proved require kept_record
+
+    kept_truth = tx.keeps_rule(
+      "each line of the history says what happened",
+      records_truly(before, after, role, tx.now),
+    )
+    proved require kept_truth
 
     kept_history = tx.keeps_rule(
       "the history is never changed",

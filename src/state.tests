@@ -9,9 +9,25 @@ fn pole_at(stage: Stage) -> Job {
   Job { plan: pole, stage, workers: if is_alis { ["bina", "ali"] } else { ["bina"] } }
 }
 
-// Saves or removes a job, and records that, with none of the mutations' checks.
-fn State.force(edit self, id: JobId, changed: Job?, by: Text = "ali") {
-  revision = @record(Event { job_id: id, job_name: "Pole", what: :edited, by, at: Moment.epoch() })
+fn line(id: JobId, what: Happening, fault: Text = "") -> Event {
+  Event { job_id: id, job_name: "Pole", what, by: "ali", at: Moment.epoch(), fault }
+}
+
+// Adds, edits or removes a job, and records that, with none of the mutations' checks.
+fn State.force(edit self, id: JobId, changed: Job?) {
+  what: Happening = if changed is none {
+    :removed
+  } else if @jobs.has(id) {
+    :edited
+  } else {
+    :added
+  }
+
+  @force_as(Event { ..line(id, what), job_name: changed?.plan.name else "Pole" }, changed)
+}
+
+fn State.force_as(edit self, event: Event, changed: Job?) {
+  (id, revision) = (event.job_id, @record(event))
   if changed is some(kept) { @jobs.put(id, Job { ..kept, revision }) } else { @jobs.remove(id) }
   @last_job_id = max(@last_job_id, id)
 }
@@ -50,13 +66,18 @@ test "only the foreman adds, edits or removes a job" {
   expect broken_by(role, db => db.force(4, Job { plan: pole })).contains("only the foreman")
 }
 
-fn broken_by_move(role: Role, from: Stage, to: Stage) -> Text {
-  broken_by(role, from, db => db.force(1, pole_at(to)))
+fn broken_by_move(role: Role, from: Stage, to: Stage, said: Event = line(1, :edited)) -> Text {
+  broken_by(role, from, db => db.force_as(said, Job { ..pole_at(to), fault: said.fault }))
 }
 
 test "each step is taken in order, by the right person" {
-  expect broken_by_move(:crew, :open, :claimed("ali")) == ""
-  expect broken_by_move(:inspector, :finished("bina"), :passed("bina", "ali")) == ""
+  expect broken_by_move(:crew, :open, :claimed("ali"), said: line(1, :claimed)) == ""
+  expect broken_by_move(
+    :inspector,
+    :finished("bina"),
+    :passed("bina", "ali"),
+    said: line(1, :passed),
+  ) == ""
   wrong_moves: List<(Role, Stage, Stage)> = [
     (:waiting, :open, :claimed("ali")),
     (:inspector, :open, :claimed("ali")),
@@ -132,9 +153,74 @@ test "every change to a job is recorded under its maker's name, for good" {
   claimed = pole_at(:claimed("ali"))
   expect broken_by(:crew, db => db.jobs.put(1, Job { ..claimed, revision: 1 }))
     .contains("is recorded")
-  expect broken_by(:crew, db => db.force(1, claimed, by: "bina")).contains("is recorded")
+  expect broken_by(:crew, db => db.force_as(Event { ..line(1, :claimed), by: "bina" }, claimed))
+    .contains("is recorded")
   expect broken_by(:foreman, db => db.jobs.remove(3)).contains("is recorded")
   expect broken_by(:foreman, db => db.history.remove(1)).contains("never changed")
+}
+
+test "a step's line can say only what happened" {
+  moves: List<(Role, Stage, Stage, Happening)> = [
+    (:crew, :open, :claimed("ali"), :claimed),
+    (:foreman, :claimed("bina"), :open, :handed_back),
+    (:crew, :claimed("ali"), :finished("ali"), :finished),
+    (:crew, :finished("ali"), :claimed("ali"), :resumed),
+    (:inspector, :finished("ali"), :claimed("ali"), :sent_back),
+    (:inspector, :finished("bina"), :passed("bina", "ali"), :passed),
+    (:foreman, :passed("bina", "chand"), :open, :reopened),
+  ]
+  for (role, from, to, happened) in moves {
+    reason = if happened is :sent_back | :reopened { "It leans." } else { "" }
+    for what in Happening.all {
+      for fault in ["", " ", "It leans."] {
+        broken = broken_by_move(role, from, to, said: line(1, what, fault: fault))
+        expect broken == if what == happened and fault == reason { "" } else { untrue }
+      }
+    }
+  }
+}
+
+const untrue = "each line of the history says what happened"
+
+test "a line about the list of jobs can say only what happened" {
+  changes: List<(JobId, Job?, Happening)> = [
+    (4, Job { plan: pole }, :added),
+    (2, Job { plan: Plan { ..pole, hours: 9.0 } }, :edited),
+    (3, none, :removed),
+  ]
+  for (id, changed, happened) in changes {
+    for what in Happening.all {
+      broken = broken_by(:foreman, db => db.force_as(line(id, what), changed))
+      expect broken == if what == happened { "" } else { untrue }
+    }
+  }
+}
+
+test "a line has its job's name, the time, and the reason that the job shows" {
+  reopening = line(1, :reopened, fault: "It leans.")
+  said = each(
+    Event { ..reopening, job_name: "Span" },
+    Event { ..reopening, at: Moment.epoch() + 1h },
+    Event { ..reopening, fault: "It's rotten." },
+  )
+  reopened = Job { ..pole_at(:open), fault: "It leans." }
+  expect broken_by(:foreman, :passed("bina", "chand"), db => db.force_as(said, reopened)) == untrue
+}
+
+test "no line is added when nothing happened, and no step gets two" {
+  expect broken_by(:waiting, db => { _ = db.record(line(each(1, 9), :edited)) }) == untrue
+  twice = broken_by(:crew, db => {
+    _ = db.record(line(1, :claimed))
+    db.force_as(line(1, :claimed), pole_at(:claimed("ali")))
+  })
+
+  expect twice == untrue
+}
+
+test "a step can't bring an edit with it" {
+  edited = Job { ..pole_at(:claimed("ali")), plan: Plan { ..pole, hours: 9.0 } }
+  what: Happening = each(:claimed, :edited)
+  expect broken_by(:foreman, db => db.force_as(line(1, what), edited)) == untrue
 }
 
 test "a job's feeder is a pole or a span on the list" {
