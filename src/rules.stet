@@ -56,6 +56,15 @@ fn keeps_built_work(before: State, after: State) -> Bool {
   })
 }
 
+fn reopens_alone(before: State, after: State) -> Bool {
+  after.jobs.all_changes(before.jobs, (id, was, now) => {
+    (some(earlier), some(later)) = (was, now) else return true
+    is_reopened = earlier.stage is :passed(_, _) and later.stage is not :passed(_, _)
+    if not is_reopened { return true }
+    later.plan == earlier.plan and after.jobs.all_changes(before.jobs, (other, _, _) => other == id)
+  })
+}
+
 fn removes_only_open_jobs(before: State, after: State) -> Bool {
   after.jobs.all_changes(before.jobs, (_, was, now) => now is not none or was?.stage is some(:open))
 }

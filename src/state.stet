@@ -97,6 +97,12 @@ pub State is saved_state.Stored {
       tx.keeps_rule("built work stays where it was built", keeps_built_work(before, after))
     proved require kept_in_place
 
+    kept_others = tx.keeps_rule(
+      "reopening a job changes neither its plan nor any other job",
+      reopens_alone(before, after),
+    )
+    proved require kept_others
+
     kept_begun =
       tx.keeps_rule("a job is removed only while it's open", removes_only_open_jobs(before, after))
     proved require kept_begun

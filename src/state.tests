@@ -125,6 +125,33 @@ test "built work stays where it was built" {
   expect broken_by(:foreman, stage, db => db.force(1, renamed)) == ""
 }
 
+test "reopening a job changes neither its plan nor any other job" {
+  var before = three_poles(:passed("bina", "chand"))
+  before.force(2, pole_at(:passed("bina", "chand")))
+  reopened = Job { ..pole_at(:open), fault: "Storm." }
+  reopening = line(1, :reopened, fault: "Storm.")
+  expect broken_after(before, :foreman, db => db.force_as(reopening, reopened)) == ""
+
+  replanned = Job { ..reopened, plan: Plan { ..pole, hours: 9.0 } }
+  expect broken_after(before, :foreman, db => db.force_as(reopening, replanned))
+    .contains("reopening a job")
+
+  others: List<(Event, Job?)> = [
+    (line(2, :reopened, fault: "Storm."), reopened),
+    (line(3, :edited), Job { plan: Plan { ..pole, feeder: 1 } }),
+    (line(3, :removed), none),
+    (line(4, :added), Job { plan: pole }),
+  ]
+  for (event, other) in others {
+    broken = broken_after(before, :foreman, db => {
+      db.force_as(reopening, reopened)
+      db.force_as(event, other)
+    })
+
+    expect broken.contains("reopening a job")
+  }
+}
+
 test "not even the foreman removes a job that's claimed, finished or passed" {
   stage: Stage =
     each(:claimed("ali"), :claimed("bina"), :finished("bina"), :passed("bina", "chand"))
