@@ -13,11 +13,48 @@ pub type Village {
   pub readonly lines: Network,
   is_live: List<Bool>,
 }
+  claim @ids.size == @lines.nodes.size and @jobs.size == @ids.size and @is_live.size == @ids.size
+  claim @ids.all_distinct(id => id)
+  claim every place, node in @lines.nodes { stands_for(node, @jobs[place], @ids) }
+  claim every place in 0..@is_live.size { @is_live[place] == @lines.is_live(place) }
+
+// Whether a node says of a job just what was saved. `ids` has the job at each place.
+pub spec fn stands_for(node: Node, saved: Job, ids: [JobId]) -> Bool {
+  is_fed_alike = match node.feeder {
+    none => saved.plan.feeder is none
+    some(feeder) => feeder < ids.size and saved.plan.feeder == ids[feeder]
+  }
+
+  is_fed_alike
+    and node.is_home == (saved.plan.kind is :home)
+    and node.is_passed == (saved.stage is :passed(_, _))
+    and node.effort_left
+      == if saved.stage is :open | :claimed(_) { saved.plan.hours.units } else { 0 }
+}
+
+// Whether it has all of these jobs, and no others.
+pub spec fn Village.is_of(self, saved: SpecMap<JobId, Job>) -> Bool {
+  (every place, id in @ids { saved.get(id) == @jobs[place] }) and every id: JobId {
+    if saved.has(id) { @ids.has(id) }
+  }
+}
 
 pub fn Village.new(saved: Map<JobId, Job>) -> Village {
+  claim result.is_of(SpecMap.of(saved))
+
   ids = in_branch_order(saved)
+  if ids.size != saved.size { panic("every job leads back to the supply") }
   var lines = Network(), places = Map<JobId, Size>(), jobs = List<Job>()
   for place, id in ids {
+    invariant lines.nodes.size == place and jobs.size == place
+    invariant every placed, at in places { at < place and ids[at] == placed }
+    invariant every at in 0..place {
+      places.get(ids[at]) == at
+        and saved.get(ids[at]) == jobs[at]
+        and stands_for(lines.nodes[at], jobs[at], ids)
+    }
+
+    if places.has(id) { panic("the order has each job once") }
     found = saved.get(id) else panic("the order has only saved jobs")
     feeder = found.plan.feeder.map(it => places.get(it) else panic("a feeder comes first"))
     lines.add(node_for(found, feeder))
@@ -25,9 +62,11 @@ pub fn Village.new(saved: Map<JobId, Job>) -> Village {
     jobs.push(found)
   }
 
+  proof pigeonhole(ids, id => id, saved.keys())
   Village { ids, jobs, is_live: lines.live_jobs(), lines }
 }
 
+// Nothing is claimed of this order, since Village.new checks all that it needs of it.
 fn in_branch_order(saved: Map<JobId, Job>) -> List<JobId> {
   var fed_by = Map<JobId?, List<JobId>>()
   for id, found in saved { fed_by.get_or_insert(found.plan.feeder, []).push(id) }
@@ -38,7 +77,6 @@ fn in_branch_order(saved: Map<JobId, Job>) -> List<JobId> {
     if fed_by.get(id) is some(fed) { to_visit.append(fed.reversed()) }
   }
 
-  if order.size != saved.size { panic("every job leads back to the supply") }
   order
 }
 
@@ -52,6 +90,12 @@ fn node_for(saved: Job, feeder: Size?) -> Node {
 }
 
 pub fn Village.status(self, place: Size) -> Status {
+  require place < @ids.size
+  spec node = @lines.nodes[place]
+  claim (result is :ready) == @lines.is_ready(place)
+  claim (result is :cut_off) == (node.is_home and node.is_passed and not @lines.is_live(place))
+  claim (result is :connected) == (not node.is_home and @lines.is_live(place))
+
   saved = @jobs[place]
   match saved.stage {
     :open | :claimed(_) if not saved.fault.is_empty() => :redo
