@@ -33,12 +33,16 @@ pub fn State.may_remove(self, caller: Member, id: JobId) -> Bool {
 }
 
 // In the order of their numbers.
-pub fn State.all_jobs(self, _member: Member) -> Map<JobId, Job> { @jobs.all().to_map() }
+pub fn State.all_jobs(self, _member: Member) -> Map<JobId, Job> {
+  claim every id: JobId { result.get(id) == @saved_jobs().get(id) }
+
+  @jobs.all().to_map()
+}
 
 pub fn State.job(self, _member: Member, id: JobId) -> Job { @saved_job(id) }
 
 // For claims in other modules. Code can't call it.
-pub spec fn State.job_numbered(self, id: JobId) -> Job? { @jobs.row(id) }
+pub spec fn State.saved_jobs(self) -> SavedJobs { @jobs.contents() }
 
 // The newest comes first.
 pub fn State.history_of(self, _member: Member, id: JobId) -> List<(Int, Event)> {

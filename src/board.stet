@@ -4,6 +4,7 @@ import ../share/plans { Hours, JobId }
 import ./jobs { JobRow }
 import ./paths { PathRow }
 import ./ranking
+import ./roles
 import ./state { State }
 import ./village { Village }
 
@@ -32,6 +33,14 @@ const best_count = 5
 
 // This marks the path that ends at `chosen`, or the best one if there's no such path any more.
 export query overview(user: User, db: State, chosen: JobId?) -> Board {
+  claim succeeds == (roles.with_rank(user.role) != :waiting)
+  claim if succeeds {
+    jobs.lists_each_job(db, result.rows)
+      and (every row in result.rows { row.is_marked_truly(db) })
+      and result.totals.ready == result.rows.count(row => row.status is :ready)
+      and result.totals.cut_off == result.rows.count(row => row.status is :cut_off)
+  }
+
   caller = state.member(user)
   whole = Village(db.all_jobs(caller))
   rows = jobs.all_rows(db, caller, whole)
@@ -56,7 +65,7 @@ export query overview(user: User, db: State, chosen: JobId?) -> Board {
 fn totals_of(whole: Village, rows: [JobRow]) -> Totals {
   Totals {
     homes: rows.count(row => row.kind is :home),
-    ready: whole.lines.ready_homes().size,
+    ready: rows.count(row => row.status is :ready),
     cut_off: rows.count(row => row.status is :cut_off),
     to_inspect: rows.count(row => row.status is :finished),
     to_build: whole.jobs.count(saved => not saved.is_built()),

@@ -3,6 +3,8 @@ import server/backend { User }
 import ../share/plans { JobId, Phone, Plan }
 import ./activity { EventRow }
 import ./jobs { JobRow }
+import ./readiness { feeds, is_home }
+import ./roles
 import ./state { State }
 import ./village { Village }
 
@@ -19,10 +21,25 @@ pub data Details {
 }
 
 export query of_job(user: User, db: State, id: JobId) -> Details {
+  spec jobs_now = db.saved_jobs()
+  claim succeeds == (roles.with_rank(user.role) != :waiting and jobs_now.has(id))
+  claim if succeeds { result.row.id == id and result.row.is_marked_truly(db) }
+  claim if succeeds {
+    every row in result.route + result.homes { row.is_marked_truly(db) }
+  }
+
+  // The Reopen button names those of these homes that are ready.
+  claim if succeeds {
+    every home: JobId {
+      jobs.lists(result.homes, home) == (is_home(jobs_now, home) and feeds(jobs_now, id, home))
+    }
+  }
+
   caller = state.member(user)
   saved = db.job(caller, id)
   whole = Village(db.all_jobs(caller))
   place = whole.ids.find(id) else panic("the village has every job")
+  proof whole.feeds_as_saved(jobs_now, place)
   Details {
     row: jobs.row_at(db, caller, whole, place),
     plan: saved.plan,

@@ -5,6 +5,8 @@ import ../share/plans { Hours, JobId, JobVersion, Kind }
 import ../share/status { Status }
 import ./account
 import ./job { Step }
+import ./readiness
+import ./roles
 import ./state { Member, State }
 import ./village { Village }
 
@@ -27,15 +29,46 @@ pub data JobRow {
 
 pub JobRow is fields.Fields
 
+pub spec fn JobRow.is_marked_truly(self, db: State) -> Bool {
+  readiness.is_marked_truly(db.saved_jobs(), @id, @status)
+}
+
+pub spec fn lists(rows: [JobRow], id: JobId) -> Bool {
+  any row in rows { row.id == id }
+}
+
+// Whether there's one row for each saved job, and no others.
+pub spec fn lists_each_job(db: State, rows: [JobRow]) -> Bool {
+  rows.all_distinct(row => row.id)
+    and every id: JobId { db.saved_jobs().has(id) == lists(rows, id) }
+}
+
 pub fn rows_at(db: State, caller: Member, whole: Village, places: [Size]) -> List<JobRow> {
+  proved require whole.is_of(db.saved_jobs())
+  claim every row in result { row.is_marked_truly(db) }
+  claim every id: JobId {
+    lists(result, id) == any place in places { whole.ids[place] == id }
+  }
+
   places.map(place => row_at(db, caller, whole, place))
 }
 
 pub fn all_rows(db: State, caller: Member, whole: Village) -> List<JobRow> {
+  proved require whole.is_of(db.saved_jobs())
+  claim result.size == whole.ids.size
+  claim every place, row in result { row.id == whole.ids[place] and row.is_marked_truly(db) }
+  claim lists_each_job(db, result)
+
   List.filled_by(whole.ids.size, place => row_at(db, caller, whole, place))
 }
 
 pub fn row_at(db: State, caller: Member, whole: Village, place: Size) -> JobRow {
+  // Every row that a screen gets is made here, so none can be marked from other jobs than these.
+  proved require whole.is_of(db.saved_jobs())
+  require place < whole.ids.size
+  claim result.id == whole.ids[place] and result.is_marked_truly(db)
+
+  proof whole.has_saved_routes(db.saved_jobs(), place)
   (id, saved) = (whole.ids[place], whole.jobs[place])
   plan = saved.plan
   JobRow {
@@ -58,6 +91,11 @@ pub fn row_at(db: State, caller: Member, whole: Village, place: Size) -> JobRow 
 pub data JobList { rows: List<JobRow>, may_plan: Bool }
 
 export query list(user: User, db: State) -> JobList {
+  claim succeeds == (roles.with_rank(user.role) != :waiting)
+  claim if succeeds {
+    lists_each_job(db, result.rows) and every row in result.rows { row.is_marked_truly(db) }
+  }
+
   caller = state.member(user)
   JobList { rows: all_rows(db, caller, Village(db.all_jobs(caller))), may_plan: caller.may_plan() }
 }

@@ -13,6 +13,7 @@ import server/store
 import ../share/history { Happening }
 import ../share/plans { JobId, Phone, Plan }
 import ./job { Event, Job, Stage, Step }
+import ./readiness { SavedJobs }
 import ./roles { Role }
 
 pub type UserName = Text

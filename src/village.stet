@@ -4,6 +4,7 @@ import ../share/plans { Hours, JobId }
 import ../share/status { Status }
 import ./job { Job }
 import ./network { Network, Node }
+import ./readiness { SavedJobs, feeds, feeds_within }
 
 // The lists are in the same order as the network's nodes: each job is followed by all that it
 // feeds.
@@ -33,7 +34,7 @@ pub spec fn stands_for(node: Node, saved: Job, ids: [JobId]) -> Bool {
 }
 
 // Whether it has all of these jobs, and no others.
-pub spec fn Village.is_of(self, saved: SpecMap<JobId, Job>) -> Bool {
+pub spec fn Village.is_of(self, saved: SavedJobs) -> Bool {
   (every place, id in @ids { saved.get(id) == @jobs[place] }) and every id: JobId {
     if saved.has(id) { @ids.has(id) }
   }
@@ -129,4 +130,43 @@ pub fn Village.ids_fed_by(self, id: JobId) -> List<JobId> {
   }
 
   fed
+}
+
+// The network's routes are those that the saved feeders give.
+pub proof fn Village.has_saved_routes(self, saved: SavedJobs, end: Size) {
+  require @is_of(saved) and end < @ids.size
+  claim every id: JobId { feeds(saved, id, @ids[end]) == @is_on_route(id, end) }
+  claim readiness.is_live(saved, @ids[end]) == @lines.is_live(end)
+
+  prove every id: JobId { feeds(saved, id, @ids[end]) == @is_on_route(id, end) } by {
+    @walks_agree(saved, id, end, end)
+    prove every steps: Size {
+      if feeds_within(saved, id, @ids[end], steps) { @is_on_route(id, end) }
+    } by {
+      @walks_agree(saved, id, end, steps)
+    }
+  }
+}
+
+pub proof fn Village.feeds_as_saved(self, saved: SavedJobs, job: Size) {
+  require @is_of(saved) and job < @ids.size
+  claim every home in 0..@ids.size {
+    feeds(saved, @ids[job], @ids[home]) == @lines.is_on_route(job, home)
+  } by {
+    @has_saved_routes(saved, home)
+  }
+}
+
+pub spec fn Village.is_on_route(self, id: JobId, end: Size) -> Bool {
+  any place in 0..@ids.size { @ids[place] == id and @lines.is_on_route(place, end) }
+}
+
+// A feeder comes before the jobs that it feeds, so `end` steps are enough to reach the supply.
+proof fn Village.walks_agree(self, saved: SavedJobs, id: JobId, end: Size, steps: Int) {
+  require @is_of(saved) and end < @ids.size
+  claim if feeds_within(saved, id, @ids[end], steps) { @is_on_route(id, end) }
+  claim if steps >= end and @is_on_route(id, end) { feeds_within(saved, id, @ids[end], steps) }
+  decreases end
+
+  if @lines.nodes[end].feeder is some(feeder) { @walks_agree(saved, id, feeder, steps - 1) }
 }

@@ -69,13 +69,13 @@ export mutation reopen(
 
 // Whether this person may take the step, and saw the job as it is now.
 spec fn is_valid(db: State, user: User, seen: Seen<JobVersion>, step: Step) -> Bool {
-  db.job_numbered(seen.value.id) is some(saved)
+  db.saved_jobs().get(seen.value.id) is some(saved)
     and saved.revision == seen.value.revision
     and state.may_take(user.id, roles.with_rank(user.role), saved, step)
 }
 
 spec fn stage_of(db: State, seen: Seen<JobVersion>) -> Stage? {
-  db.job_numbered(seen.value.id)?.stage
+  db.saved_jobs().get(seen.value.id)?.stage
 }
 
 fn decide(
