@@ -43,3 +43,96 @@ pub spec fn is_marked_truly(saved: SavedJobs, id: JobId, status: Status) -> Bool
       == (is_home(saved, id) and has_passed(saved, id) and not is_live(saved, id))
     and (status is :connected) == (not is_home(saved, id) and is_live(saved, id))
 }
+
+// Whether readiness has gone from exactly the homes that a job feeds, and has come to none.
+pub spec fn darkens_just(before: SavedJobs, after: SavedJobs, job: JobId) -> Bool {
+  every home: JobId {
+    is_ready(after, home) == (is_ready(before, home) and not feeds(before, job, home))
+  }
+}
+
+pub spec fn has_same_homes_ready(before: SavedJobs, after: SavedJobs) -> Bool {
+  every home: JobId { is_ready(after, home) == is_ready(before, home) }
+}
+
+// Whether each job that has passed in both has the same feeder and kind in both.
+pub spec fn keeps_passed_work(a: SavedJobs, b: SavedJobs) -> Bool {
+  every id: JobId {
+    if has_passed(a, id) and has_passed(b, id) {
+      a.get(id)?.plan.feeder == b.get(id)?.plan.feeder and is_home(a, id) == is_home(b, id)
+    }
+  }
+}
+
+pub proof fn readiness_follows_passes(before: SavedJobs, after: SavedJobs) {
+  require keeps_passed_work(before, after)
+  claim if every id: JobId { has_passed(after, id) == has_passed(before, id) } {
+    has_same_homes_ready(before, after)
+  }
+
+  claim every job: JobId {
+    if every id: JobId {
+      has_passed(after, id) == (has_passed(before, id) and id != job)
+    } {
+      darkens_just(before, after, job)
+    }
+  }
+
+  prove every home: JobId {
+    stays_live(before, after, home) and stays_live(after, before, home)
+  } by {
+    passes_keep_it_live(before, after, home)
+    passes_keep_it_live(after, before, home)
+  }
+}
+
+spec fn has_passed_route(route_in: SavedJobs, passes_in: SavedJobs, end: JobId) -> Bool {
+  every job: JobId {
+    if feeds(route_in, job, end) { has_passed(passes_in, job) }
+  }
+}
+
+spec fn stays_live(a: SavedJobs, b: SavedJobs, end: JobId) -> Bool {
+  if is_live(a, end) {
+    has_passed(a, end) and is_live(b, end) == has_passed_route(a, b, end)
+  } else {
+    true
+  }
+}
+
+proof fn passes_keep_it_live(a: SavedJobs, b: SavedJobs, end: JobId) {
+  require keeps_passed_work(a, b)
+  claim stays_live(a, b, end)
+
+  prove feeds_within(a, end, end, 0)
+  prove every steps: Size { walk_alike(a, b, end, steps) } by { walks_agree(a, b, end, steps) }
+}
+
+spec fn has_passed_within(
+  route_in: SavedJobs,
+  passes_in: SavedJobs,
+  end: JobId,
+  steps: Int,
+) -> Bool {
+  every job: JobId {
+    if feeds_within(route_in, job, end, steps) { has_passed(passes_in, job) }
+  }
+}
+
+spec fn walk_alike(a: SavedJobs, b: SavedJobs, end: JobId, steps: Int) -> Bool {
+  if has_passed_within(a, a, end, steps) {
+    has_passed_within(b, b, end, steps) == has_passed_within(a, b, end, steps)
+  } else {
+    true
+  }
+}
+
+proof fn walks_agree(a: SavedJobs, b: SavedJobs, end: JobId, steps: Size) {
+  require keeps_passed_work(a, b)
+  claim walk_alike(a, b, end, steps)
+  decreases steps
+
+  prove feeds_within(a, end, end, steps) and feeds_within(b, end, end, steps)
+
+  if steps > 0 and a.get(end)?.plan.feeder is some(feeder) { walks_agree(a, b, feeder, steps - 1) }
+}

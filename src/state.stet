@@ -13,7 +13,7 @@ import server/store
 import ../share/history { Happening }
 import ../share/plans { JobId, Phone, Plan }
 import ./job { Event, Job, Stage, Step }
-import ./readiness { SavedJobs }
+import ./readiness { SavedJobs, has_passed }
 import ./roles { Role }
 
 pub type UserName = Text
@@ -133,6 +133,22 @@ pub State is saved_state.Stored {
       role is :foreman or phones.all_changes(before.phones, (_, _, _) => false),
     )
     proved require kept_phones
+
+    // These two would be slow to test on each change, so they're only proved.
+    if not tx.skips_proof {
+      spec (was, now) = (before.saved_jobs(), after.saved_jobs())
+      proof readiness.readiness_follows_passes(was, now)
+
+      // Reopening a job takes readiness from exactly the homes that it feeds.
+      proved require every id: JobId {
+        if has_passed(was, id) and not has_passed(now, id) { readiness.darkens_just(was, now, id) }
+      }
+
+      // Only a pass or a reopening changes which homes are ready, so no edit to the list can.
+      proved require if every id: JobId { has_passed(now, id) == has_passed(was, id) } {
+        readiness.has_same_homes_ready(was, now)
+      }
+    }
   }
 
   fn invariants(before: State, after: State, edit checks: saved_state.Checks) {

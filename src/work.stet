@@ -3,6 +3,7 @@ import calls { Seen }
 import server/backend { Now, User }
 import ../share/plans { JobVersion, Reason }
 import ./job { Stage, Step }
+import ./readiness
 import ./roles
 import ./state { State }
 
@@ -63,8 +64,12 @@ export mutation reopen(
 ) {
   claim succeeds == is_valid(old db, user, seen, :reopen)
   claim if succeeds { stage_of(db, seen) is some(:open) }
+  claim if succeeds {
+    readiness.darkens_just(old db.saved_jobs(), db.saved_jobs(), seen.value.id)
+  }
 
   decide(user, now, edit db, seen, :reopen, reason)
+  proof readiness.readiness_follows_passes(old db.saved_jobs(), db.saved_jobs())
 }
 
 // Whether this person may take the step, and saw the job as it is now.
