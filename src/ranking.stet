@@ -1,4 +1,6 @@
 // Ranks the unfinished paths from the supply by homes gained for each hour of work left.
+part ranking_lemmas
+
 import ./network { Network }
 
 // `jobs` are those from the supply to `end` that haven't passed, and `effort` is what's left of
@@ -58,6 +60,42 @@ spec fn is_at_least_as_good(a: Path, b: Path) -> Bool {
   a.homes.size * b.effort >= b.homes.size * a.effort
 }
 
+// A tie goes to the path with more homes, and then to the one that's first in the drawing.
+spec fn outranks(a: Path, b: Path) -> Bool {
+  if not is_at_least_as_good(b, a) { return true }
+  is_at_least_as_good(a, b)
+    and (a.homes.size > b.homes.size or (a.homes.size == b.homes.size and a.end < b.end))
+}
+
+spec fn homes_gained(lines: Network, end: Int) -> Int {
+  range_list(0, lines.nodes.size).sum(home => Int(gains(lines, end, home)))
+}
+
+spec fn effort_to(lines: Network, end: Int) -> Int {
+  range_list(0, lines.nodes.size).sum(job => effort_on_route(lines, end, job))
+}
+
+spec fn effort_on_route(lines: Network, end: Int, job: Int) -> Int {
+  if lines.is_on_route(job, end) and not lines.nodes[job].is_passed {
+    lines.nodes[job].effort_left
+  } else {
+    0
+  }
+}
+
+// Whether no path from the supply, listed or not, gains more homes for each hour.
+pub spec fn is_best(lines: Network, path: Path) -> Bool {
+  is_accurate(lines, path) and not path.homes.is_empty() and every end in 0..lines.nodes.size {
+    path.homes.size * effort_to(lines, end) >= homes_gained(lines, end) * path.effort
+  }
+}
+
+pub spec fn is_all_lit(lines: Network) -> Bool {
+  every home, node in lines.nodes {
+    if node.is_home { lines.is_ready(home) }
+  }
+}
+
 fn goes_before(a: Path, b: Path) -> Bool {
   (i128(a.homes.size) * i128(b.effort), a.homes.size)
     > (i128(b.homes.size) * i128(a.effort), b.homes.size)
@@ -67,12 +105,13 @@ fn goes_before(a: Path, b: Path) -> Bool {
 // of that job gains as much.
 pub fn ranked(lines: Network) -> List<Path> {
   claim every path in result { is_accurate(lines, path) and not path.homes.is_empty() }
-  claim every i in 1..result.size { is_at_least_as_good(result[i - 1], result[i]) }
-  claim every end in 0..lines.nodes.size {
-    if is_worth_reaching(lines, end) {
-      any path in result { path.end == end }
-    }
-  }
+  claim every i in 1..result.size { outranks(result[i - 1], result[i]) }
+  claim result.all_distinct(path => path.end)
+  claim lists_those_worth_reaching(lines, result)
+
+  // The first is the board's recommendation.
+  claim if result.first() is some(first) { is_best(lines, first) }
+  claim result.is_empty() == is_all_lit(lines)
 
   var paths = List<Path>()
   for end, node in lines.nodes {
@@ -83,7 +122,17 @@ pub fn ranked(lines: Network) -> List<Path> {
     }
   }
 
+  proof first_is_best(lines, paths)
   paths
+}
+
+spec fn lists_those_worth_reaching(lines: Network, paths: [Path]) -> Bool {
+  (every path in paths { is_worth_reaching(lines, path.end) })
+    and every end in 0..lines.nodes.size {
+      if is_worth_reaching(lines, end) {
+        any path in paths { path.end == end }
+      }
+    }
 }
 
 spec fn is_worth_reaching(lines: Network, end: Int) -> Bool {
