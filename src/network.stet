@@ -133,6 +133,7 @@ pub fn Network.with_passed(self, jobs: [Size]) -> Network {
   claim has_same_lines(self, result)
   claim every job in 0..@nodes.size {
     result.nodes[job].is_passed == (@nodes[job].is_passed or jobs.has(job))
+      and result.nodes[job].effort_left == if jobs.has(job) { 0 } else { @nodes[job].effort_left }
   }
 
   var nodes = copy @nodes

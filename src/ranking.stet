@@ -143,12 +143,58 @@ spec fn is_worth_reaching(lines: Network, end: Int) -> Bool {
 // Returns the best path, then the best once that has passed, and so on. So no job or home is
 // counted twice.
 pub fn in_turn(lines: Network, limit: Size) -> List<Path> {
+  claim result.size <= limit
+  claim every turn in 0..result.size { is_best_after(lines, result[..turn], result[turn]) }
+  claim every turn, path in result { counts_nothing_again(lines, result[..turn], path) }
+
+  // It stops early only once every home is lit.
+  claim if result.size < limit {
+    every home, node in lines.nodes {
+      if node.is_home { is_lit_by(lines, result, home) }
+    }
+  }
+
   var imagined = copy lines, paths = List<Path>()
   while paths.size < limit {
+    invariant paths.size <= limit and is_after(lines, paths, imagined)
+    invariant every home, node in lines.nodes {
+      if node.is_home { imagined.is_live(home) == is_lit_by(lines, paths, home) }
+    }
+
+    invariant every turn in 0..paths.size { is_best_after(lines, paths[..turn], paths[turn]) }
+    invariant every turn, path in paths { counts_nothing_again(lines, paths[..turn], path) }
+
     best = copy (ranked(imagined).first() else break)
+    spec earlier = imagined
     imagined = imagined.with_passed(best.jobs)
+    proof lights_its_homes(earlier, best, imagined)
     paths.push(best)
   }
 
   paths
+}
+
+// Whether `imagined` is what the lines would be once these paths had passed.
+spec fn is_after(lines: Network, done: [Path], imagined: Network) -> Bool {
+  network.has_same_lines(lines, imagined) and every job, node in imagined.nodes {
+    node.is_passed == is_passed_by(lines, done, job)
+      and (node.is_passed or node.effort_left == lines.nodes[job].effort_left)
+  }
+}
+
+spec fn is_passed_by(lines: Network, done: [Path], job: Int) -> Bool {
+  lines.nodes.get(job)?.is_passed == true or any path in done { path.jobs.has(job) }
+}
+
+spec fn is_lit_by(lines: Network, done: [Path], home: Int) -> Bool {
+  lines.is_ready(home) or any path in done { path.homes.has(home) }
+}
+
+spec fn is_best_after(lines: Network, done: [Path], path: Path) -> Bool {
+  any imagined: Network { is_after(lines, done, imagined) and is_best(imagined, path) }
+}
+
+spec fn counts_nothing_again(lines: Network, done: [Path], path: Path) -> Bool {
+  (every job in path.jobs { not is_passed_by(lines, done, job) })
+    and every home in path.homes { not is_lit_by(lines, done, home) }
 }

@@ -127,3 +127,18 @@ proof fn sums_alike(places: [Size], size: Size, amount: fn(Size) -> Int, padded:
     sums_alike(rest, size - 1, amount, padded)
   }
 }
+
+proof fn lights_its_homes(before: Network, path: Path, after: Network) {
+  require is_accurate(before, path) and network.has_same_lines(before, after)
+  require every job, node in after.nodes {
+    node.is_passed == (before.nodes[job].is_passed or path.jobs.has(job))
+  }
+
+  claim every home, node in before.nodes {
+    if node.is_home {
+      after.is_live(home) == (before.is_live(home) or path.homes.has(home))
+    }
+  } by {
+    network.same_routes(before, after, home)
+  }
+}
