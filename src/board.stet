@@ -41,9 +41,27 @@ export query overview(user: User, db: State, chosen: JobId?) -> Board {
       and result.totals.cut_off == result.rows.count(row => row.status is :cut_off)
   }
 
+  // It recommends a path until every home is ready, and no other path beats that one.
+  claim if succeeds {
+    result.best.is_empty() == every row in result.rows {
+      if row.kind is :home { row.status is :ready }
+    }
+  }
+
+  claim if succeeds and result.best.first() is some(first) {
+    first.is_best(db) and (chosen is not none or result.marked?.path == first)
+  }
+
   caller = state.member(user)
   whole = Village(db.all_jobs(caller))
   rows = jobs.all_rows(db, caller, whole)
+  prove every place, row in rows {
+    (row.kind is :home) == whole.lines.nodes[place].is_home
+      and (row.status is :ready) == whole.lines.is_ready(place)
+  } by {
+    whole.has_saved_routes(db.saved_jobs(), place)
+  }
+
   ranked = ranking.ranked(whole.lines)
   listed = paths.shown(whole, ranked)
   at = listed.find_where(path => path.end == chosen) else 0

@@ -30,7 +30,8 @@ pub data JobRow {
 pub JobRow is fields.Fields
 
 pub spec fn JobRow.is_marked_truly(self, db: State) -> Bool {
-  readiness.is_marked_truly(db.saved_jobs(), @id, @status)
+  db.saved_jobs().get(@id)?.plan.kind == @kind
+    and readiness.is_marked_truly(db.saved_jobs(), @id, @status)
 }
 
 pub spec fn lists(rows: [JobRow], id: JobId) -> Bool {

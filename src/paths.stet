@@ -3,6 +3,7 @@ import fields
 import server/backend { User }
 import ../share/plans { Hours, JobId }
 import ./ranking { Path }
+import ./roles
 import ./state { State }
 import ./village { Village }
 
@@ -22,7 +23,24 @@ pub data PathRow {
 
 pub PathRow is fields.Fields
 
+pub spec fn PathRow.shows(self, whole: Village, path: Path) -> Bool {
+  whole.ids.get(path.end) == @end
+    and @jobs == path.jobs.size
+    and @homes == path.homes.size
+    and @hours.units == path.effort
+}
+
+// Whether this has the figures of a path that no other beats, among the jobs that are saved.
+pub spec fn PathRow.is_best(self, db: State) -> Bool {
+  any whole: Village, path: Path {
+    whole.is_of(db.saved_jobs()) and ranking.is_best(whole.lines, path) and @shows(whole, path)
+  }
+}
+
 pub fn shown(whole: Village, ranked: [Path]) -> List<PathRow> {
+  claim result.size == ranked.size
+  claim every i, row in result { row.rank == i + 1 and row.shows(whole, ranked[i]) }
+
   List.filled_by(ranked.size, i => {
     path = ranked[i]
     PathRow {
@@ -54,6 +72,9 @@ pub data Outlook { ranked: List<PathRow>, turns: List<Turn>, homes: Int }
 const turn_count = 10
 
 export query outlook(user: User, db: State) -> Outlook {
+  claim succeeds == (roles.with_rank(user.role) != :waiting)
+  claim if succeeds and result.ranked.first() is some(first) { first.is_best(db) }
+
   whole = Village(db.all_jobs(state.member(user)))
   ready = whole.lines.ready_homes().size
   var turns = List<Turn>(), total_hours: Hours = 0.0, total_ready: Int = ready
