@@ -5,6 +5,7 @@ import server/two_worlds
 import ./details
 import ./fixtures { act, new_team, row_for, team_at_work }
 import ./main { play }
+import ./people
 import ./planning
 
 with scenarios
@@ -67,5 +68,46 @@ test "nothing tells the rest of the crew a household's number" {
     for outsider in [team.salma, anonymous()] {
       _ = outsider.post_call(Server.planning.remove(seen))
     }
+  })
+}
+
+type Ending = handed_back | taken_back | passed | reopened | put_out
+
+// The number is set while Rafiq holds the job, but he doesn't look until he has lost it.
+test "nothing tells someone who once held a job the household's number" {
+  set_time_limit(5m)
+  ending: Ending = each(:handed_back, :taken_back, :passed, :reopened, :put_out)
+
+  // If the job is left open he can claim it again, and as its holder he's then meant to be told.
+  tells: List<Str> = if ending is :handed_back | :reopened {
+    ["POST /_calls/work/claim_job"]
+  } else {
+    []
+  }
+
+  two_worlds.run(play, except: tells, worlds => {
+    team = new_team()
+    team.add(:home, "Amena", 2.0, none)
+    act(team.rafiq, :claim_job, 1)
+    _ = worlds.secretly_either(
+      owner: team.foreman,
+      outsiders: [team.rafiq],
+      () => team.foreman.post_call(setting(1, "01712-345678")),
+      () => team.foreman.post_call(setting(1, "01898-765432")),
+    )
+    match ending {
+      :handed_back => act(team.rafiq, :hand_back, 1)
+      :taken_back => act(team.foreman, :hand_back, 1)
+      :put_out => team.foreman.send(Server.people.set_role(team.rafiq_id, :waiting))
+      :passed | :reopened => {
+        act(team.rafiq, :finish, 1)
+        act(team.nasrin, :pass, 1)
+      }
+    }
+
+    if ending is :reopened { act(team.nasrin, :reopen, 1) }
+    if ending is :taken_back { act(team.salma, :claim_job, 1) }
+    seen = Seen.of(row_for(team.foreman, 1).version)
+    _ = team.rafiq.post_call(Server.planning.remove(seen))
   })
 }
