@@ -60,7 +60,9 @@ pub fn all_rows(db: State, caller: Member, whole: Village) -> List<JobRow> {
   claim every place, row in result { row.id == whole.ids[place] and row.is_marked_truly(db) }
   claim lists_each_job(db, result)
 
-  List.filled_by(whole.ids.size, place => row_at(db, caller, whole, place))
+  // privacy.stet's proof can follow `db` through a `map`, but not through a `filled_by`.
+  places = List.filled_by(whole.ids.size, place => place)
+  places.map(place => row_at(db, caller, whole, place))
 }
 
 pub fn row_at(db: State, caller: Member, whole: Village, place: Size) -> JobRow {

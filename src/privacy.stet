@@ -1,0 +1,84 @@
+// Proves that no query gives away anything about a household's phone number, even whether there is
+// one, to someone who may not see it. Nothing calls this code.
+import calls { CallError }
+import error
+import server/backend { User }
+import ../share/plans { JobId, Phone }
+import ./activity { EventPage }
+import ./agenda { Agenda }
+import ./board { Board }
+import ./details { Details }
+import ./jobs { JobList, JobRow }
+import ./paths { Outlook }
+import ./planning
+import ./roles
+import ./state { Planner, State }
+
+// Every query that reads the village. Add a case here and in `Reply` for each new one.
+pub type Query =
+  | activity(before: Int?)
+  | agenda
+  | board(chosen: JobId?)
+  | details(id: JobId)
+  | feeders(id: JobId?)
+  | jobs
+  | paths
+
+type Reply =
+  | activity(EventPage)
+  | agenda(Agenda)
+  | board(Board)
+  | details(Details)
+  | feeders(List<JobRow>)
+  | jobs(JobList)
+  | paths(Outlook)
+
+fn reply_to(user: User, db: State, asked: Query) -> Reply {
+  match asked {
+    :activity(before) => :activity(activity.recent(user, db, before))
+    :agenda => :agenda(agenda.mine(user, db))
+    :board(chosen) => :board(board.overview(user, db, chosen))
+    :details(id) => :details(details.of_job(user, db, id))
+    :feeders(id) => :feeders(planning.feeders(user, db, id))
+    :jobs => :jobs(jobs.list(user, db))
+    :paths => :paths(paths.outlook(user, db))
+  }
+}
+
+type Outcome = replied(Reply) | refused(CallError) | failed(error.Error)
+
+fn outcome_of(user: User, db: State, asked: Query) -> Outcome {
+  :replied(reply_to(user, db, asked) catch failure {
+    return match failure {
+      CallError(refusal) => :refused(refusal)
+      error.Error(cause) => :failed(cause)
+    }
+  })
+}
+
+// This doesn't ask access.stet, or a mistake there would change the rule along with the code.
+spec fn may_see(user: User, db: State, id: JobId) -> Bool {
+  match roles.with_rank(user.role) {
+    :foreman | :inspector => true
+    :crew => db.saved_jobs().get(id)?.stage is some(:claimed(holder) | :finished(holder))
+      and holder == user.id
+    :waiting => false
+  }
+}
+
+// Setting, changing or clearing a number makes no difference to any reply or refusal.
+pub fn hidden_number_changes_no_reply(
+  edit db: State,
+  user: User,
+  asked: Query,
+  foreman: Planner,
+  id: JobId,
+  phone: Phone,
+) -> ProofOnly<Bool> fails nothing {
+  claim result
+
+  before = outcome_of(user, db, asked)
+  db.set_phone(foreman, id, phone) catch _ { return proof_only(true) }
+  after = outcome_of(user, db, asked)
+  proof_only(may_see(user, db, id) or identical(before, after))
+}
