@@ -1,6 +1,7 @@
 // The people and the village that the scenes share.
 import calls { ExportCall, Seen }
-import server/scenarios { TestClient }
+import tasks
+import server/scenarios { Reply, TestClient, wait }
 import ../share/plans { Estimate, JobId, JobName, JobVersion, Kind, Plan }
 import ./account { signed_in }
 import ./job { Step }
@@ -97,4 +98,23 @@ pub fn step_call(step: Step, version: JobVersion) -> ExportCall<()> {
     :send_back => Server.work.send_back(seen, "A joint is loose.")
     :reopen => Server.work.reopen(seen, "Storm damage.")
   }
+}
+
+// How many milliseconds someone waits before they press. A mutation takes about nine in a scene, so
+// one can arrive at any point of another. A race test generates these, and the gate runs each
+// choice in several orders of the server's tasks.
+pub type Lag = u8 where it <= 9
+
+// Makes a call for each lag, all at about the same time.
+pub fn race(lags: [Lag], call: concurrent fn(Size) -> Reply) -> List<Reply> {
+  simulate(only: [], () => tasks.map_index(lags.size, i => {
+    wait(1ms * Int(lags[i]))
+    call(i)
+  }))
+}
+
+// Expects that just one call was accepted, and that the rest were refused without an error.
+pub fn only_winner(replies: [Reply]) -> Size {
+  expect replies.count(reply => 400 <= reply.status() < 500) == replies.size - 1
+  replies.find_where(reply => reply.status() == 200) else panic("nobody won")
 }

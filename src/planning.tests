@@ -1,8 +1,7 @@
-import tasks
 import test_tabs { css }
 import server/scenarios { TestClient, anonymous }
 import ./account { joined, signed_in }
-import ./fixtures { team_at_work }
+import ./fixtures { Lag, only_winner, race, row_for, step_call, team_at_work }
 import ./main { play }
 import ./people { invited }
 
@@ -54,20 +53,43 @@ test "a job can't be fed from itself, or from anything beyond it" {
   })
 }
 
-test "two foremen who each feed one pole from the other can't make a loop between them" {
+test "two foremen who each feed one pole from the other can't make a loop between them" (
+  lags: [Lag; 2],
+) {
   play(() => {
-    simulate(only: [], () => {
-      foremen = [signed_in("foreman"), invited("karim", :foreman).0]
-      for foreman in foremen { _ = foreman.send(Server.planning.add(pole)) }
-      replies = tasks.map_index(2, i => {
-        foremen[i].post_call(Server.planning.update(i + 1, Edit.of(pole, Plan {
-          ..pole,
-          feeder: 2 - i,
-        })))
-      })
-
-      expect replies.count(reply => reply.status() == 200) == 1
+    foremen = [signed_in("foreman"), invited("karim", :foreman).0]
+    for foreman in foremen { _ = foreman.send(Server.planning.add(pole)) }
+    replies = race(lags, i => {
+      fed_from_other = Plan { ..pole, feeder: 2 - i }
+      foremen[i].post_call(Server.planning.update(i + 1, Edit.of(pole, fed_from_other)))
     })
+
+    winner = only_winner(replies)
+    expect replies[1 - winner].contains("would make a loop")
+    expect row_for(foremen[0], winner + 1).feeder == 2 - winner
+    expect row_for(foremen[0], 2 - winner).feeder is none
+  })
+}
+
+test "a pole isn't removed just as someone claims it, or feeds a job from it" (
+  lags: [Lag; 2],
+  is_claimed: Bool,
+) {
+  play(() => {
+    (foreman, (karim, _)) = (signed_in("foreman"), invited("karim", :foreman))
+    _ = foreman.send(Server.planning.add(pole))
+    claiming = step_call(:claim_job, JobVersion { id: 1, revision: 1 })
+    replies = race(lags, i => {
+      if i == 0 { return foreman.post_call(removal(1)) }
+      if is_claimed {
+        karim.post_call(claiming)
+      } else {
+        karim.post_call(Server.planning.add(span))
+      }
+    })
+
+    left = foreman.send(Server.jobs.list()).rows.map(row => row.status.name).join(" ")
+    expect left == ["", if is_claimed { "claimed" } else { "open open" }][only_winner(replies)]
   })
 }
 

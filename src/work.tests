@@ -1,10 +1,10 @@
 // These call the server directly, as anyone could.
 import calls { Edit }
-import tasks
 import server/scenarios { anonymous, kill, start }
 import ../share/plans { Plan }
 import ./account { joined }
-import ./fixtures { act, new_team, row_for, step_call, team_at_work }
+import ./details
+import ./fixtures { Lag, act, new_team, only_winner, race, row_for, step_call, team_at_work }
 import ./main { play }
 import ./people
 import ./planning
@@ -99,18 +99,30 @@ test "a stranger can take no step, and nor can someone who has been put out of t
   })
 }
 
-test "of three people who claim a job at once, one gets it" {
+test "of three people who claim a job at once, one gets it" (lags: [Lag; 3]) {
   play(() => {
-    simulate(only: [], () => {
-      team = new_team()
-      team.add(:pole, "Bazar pole", 3.0, none)
-      call = step_call(:claim_job, row_for(team.rafiq, 1).version)
-      rivals = [team.rafiq, team.salma, team.foreman]
-      replies = tasks.map_index(3, i => rivals[i].post_call(call))
-      winner = replies.find_where(reply => reply.status() == 200) else panic("nobody got it")
-      expect replies.count(reply => reply.contains("already been claimed")) == 2
-      expect row_for(team.rafiq, 1).worker == ["rafiq", "salma", "Foreman"][winner]
-    })
+    team = new_team()
+    team.add(:pole, "Bazar pole", 3.0, none)
+    call = step_call(:claim_job, row_for(team.rafiq, 1).version)
+    rivals = [team.rafiq, team.salma, team.foreman]
+    replies = race(lags, i => rivals[i].post_call(call))
+    expect replies.count(reply => reply.contains("already been claimed")) == 2
+    expect row_for(team.rafiq, 1).worker == ["rafiq", "salma", "Foreman"][only_winner(replies)]
+  })
+}
+
+test "of a pass, a sending back and a change of mind at once, just one happens" (lags: [Lag; 3]) {
+  play(() => {
+    team = new_team()
+    team.add(:home, "Amena", 2.0, none)
+    team.build(1)
+    version = row_for(team.nasrin, 1).version
+    rivals = [(team.nasrin, Step.pass), (team.nasrin, Step.send_back), (team.rafiq, Step.resume)]
+    winner = only_winner(race(lags, i => rivals[i].0.post_call(step_call(rivals[i].1, version))))
+    home = team.foreman.send(Server.details.of_job(1))
+    expect home.row.status.name == ["ready", "redo", "claimed"][winner]
+    expect home.events.map(event => event.what.name)
+      == [["passed", "sent_back", "resumed"][winner], "finished", "claimed", "added"]
   })
 }
 
