@@ -1,0 +1,301 @@
+// Runs generated actions on the server and on a plain model of NOTES.md, and compares the two. The
+// model shares no code with the server, so that one slip can't change both.
+import calls { CallError, Edit, Seen }
+import server/scenarios { TestClient, kill, start }
+import ../share/plans { Hours, JobId, JobVersion, Kind, Phone, Plan }
+import ./account { signed_in }
+import ./fixtures { step_call }
+import ./job { Step }
+import ./main { play }
+import ./people { invited }
+import ./roles { Role }
+
+const names: List<Text> = ["Foreman", "rafiq", "salma", "nasrin"]
+
+// A person is their place in `names`.
+type Person = u8 where it < 4
+type Progress = open | claimed | finished | passed
+
+data Task {
+  plan: Plan,
+  revision: Int,
+  progress: Progress = :open,
+  holder: Person? = none,
+  workers: Set<Person> = Set(),
+  has_fault: Bool = false,
+  phone: Phone? = none,
+}
+
+type Model {
+  roles: List<Role> = [:foreman, :crew, :crew, :inspector],
+  tasks: Map<JobId, Task> = Map(),
+  added: Int = 0,
+  history: List<Text> = [],
+}
+
+// From a job back to the supply.
+fn Model.route(self, id: JobId?) -> List<JobId> {
+  own = id else return []
+  [own] + @route(@tasks.get(own)?.plan.feeder)
+}
+
+fn Model.unpassed(self, id: JobId) -> List<JobId> {
+  @route(id).filter(job => @tasks.get(job)?.progress != :passed)
+}
+
+fn Model.feeds_any(self, id: JobId) -> Bool { @tasks.any((_, task) => task.plan.feeder == id) }
+
+fn Model.can_feed(self, feeder: JobId?) -> Bool {
+  @tasks.get(feeder else return true)?.plan.kind is some(:pole | :span)
+}
+
+fn Model.status(self, id: JobId, task: Task) -> Str {
+  (is_home, is_live) = (task.plan.kind is :home, @unpassed(id).is_empty())
+  match task.progress {
+    :passed if is_home => if is_live { "ready" } else { "cut_off" }
+    :passed if is_live => "connected"
+    :open | :claimed if task.has_fault => "redo"
+    else => task.progress.name
+  }
+}
+
+// The homes that become ready if these jobs pass.
+fn Model.gain(self, passing: [JobId]) -> Int {
+  @tasks.count((id, task) => {
+    waits_for = @unpassed(id)
+    task.plan.kind is :home and not waits_for.is_empty() and waits_for.all(job => passing.has(job))
+  })
+}
+
+fn Model.tenths_left(self, ids: [JobId]) -> Int {
+  ids.sum(id => if @tasks.get(id) is some(task) and task.progress is :open | :claimed {
+    task.plan.hours.units
+  } else {
+    0
+  })
+}
+
+fn Model.may_take(self, by: Person, step: Step, task: Task) -> Bool {
+  (role, holds) = (@roles[by], task.holder == by)
+  role != :waiting and match step {
+    :claim_job => task.progress is :open and role != :inspector
+    :hand_back => task.progress is :claimed and (holds or role is :foreman)
+    :finish => task.progress is :claimed and holds and role != :inspector
+    :resume => task.progress is :finished and holds and role != :inspector
+    :pass => task.progress is :finished and role is :inspector and not task.workers.has(by)
+    :send_back => task.progress is :finished and role is :inspector
+    :reopen => task.progress is :passed and role != :crew
+  }
+}
+
+fn Model.record(edit self, by: Person, what: Str, id: JobId) {
+  @history.push("{names[by]} {what} {id}")
+  if edit @tasks.get(id) is some(task) { task.revision = @history.size }
+}
+
+// Each of these returns whether the change is allowed, and makes it if so.
+fn Model.take_step(edit self, by: Person, step: Step, id: JobId) -> Bool {
+  var task = copy (@tasks.get(id) else return false)
+  if not @may_take(by, step, task) { return false }
+  (progress, what): (Progress, Str) = match step {
+    :claim_job => (:claimed, "claimed")
+    :hand_back => (:open, "handed_back")
+    :finish => (:finished, "finished")
+    :resume => (:claimed, "resumed")
+    :pass => (:passed, "passed")
+    :send_back => (:claimed, "sent_back")
+    :reopen => (:open, "reopened")
+  }
+
+  task.progress = progress
+  if step is :claim_job {
+    task.holder = by
+    task.workers.add(by)
+  }
+
+  if progress is :open { task.holder = none }
+  task.has_fault = step is :send_back | :reopen or (task.has_fault and step != :pass)
+  @tasks[id] = task
+  @record(by, what, id)
+  true
+}
+
+fn Model.add(edit self, plan: Plan) -> Bool {
+  if not @can_feed(plan.feeder) { return false }
+  @added += 1
+  @tasks[@added] = Task { plan, revision: 0 }
+  @record(0, "added", @added)
+  true
+}
+
+fn Model.replan(edit self, id: JobId, plan: Plan) -> Bool {
+  task = copy (@tasks.get(id) else return false)
+  if plan == task.plan { return true }
+  is_moved = plan.kind != task.plan.kind or plan.feeder != task.plan.feeder
+  if is_moved and task.progress is :finished | :passed { return false }
+  if not @can_feed(plan.feeder) or @route(plan.feeder).has(id) { return false }
+  if plan.kind is :home and @feeds_any(id) { return false }
+  @tasks[id] = Task { ..task, plan, phone: if plan.kind is :home { task.phone } else { none } }
+  @record(0, "edited", id)
+  true
+}
+
+fn Model.remove(edit self, id: JobId) -> Bool {
+  if @tasks.get(id)?.progress != :open or @feeds_any(id) { return false }
+  _ = @tasks.swap_remove(id)
+  @record(0, "removed", id)
+  true
+}
+
+fn Model.set_phone(edit self, id: JobId) -> Bool {
+  edit task = @tasks.get(id) else return false
+  if task.plan.kind is :home { task.phone = "017{id}" }
+  task.plan.kind is :home
+}
+
+// ## Driving both
+
+// Jobs 1 to 5 are there from the start.
+type Number = u8 where 1 <= it <= 7
+type Sketch { kind: Kind, feeder: Number?, is_long: Bool }
+
+// Random steps are mostly refused, so `advance` has everyone try to claim, finish and pass a job.
+type Action =
+  | step(by: Person, step: Step, id: Number)
+  | advance(id: Number, stages: u8)
+  | add(Sketch)
+  | replan(id: Number, sketch: Sketch)
+  | remove(id: Number)
+  | set_phone(id: Number)
+  | set_role(of: Person, role: Role)
+  | restart
+
+fn Sketch.plan(self) -> Plan {
+  Plan {
+    kind: @kind,
+    name: "Job",
+    hours: if @is_long { 3.0 } else { 1.5 },
+    feeder: @feeder.map(id => Int(id)),
+  }
+}
+
+type Pair { model: Model = Model {}, clients: List<TestClient>, ids: List<Text> }
+
+fn is_accepted(reply: scenarios.Reply) -> Bool {
+  expect reply.status() < 500
+  reply.status() == 200
+}
+
+fn Pair.version(self, id: JobId) -> JobVersion {
+  JobVersion { id, revision: @model.tasks.get(id)?.revision else 0 }
+}
+
+fn Pair.try_step(edit self, by: Person, step: Step, id: JobId) {
+  reply = @clients[by].post_call(step_call(step, @version(id)))
+  expect is_accepted(reply) == @model.take_step(by, step, id)
+}
+
+fn Pair.perform(edit self, action: Action) {
+  foreman = copy @clients[0]
+  match action {
+    :step(by, step, id) => @try_step(by, step, id)
+    :advance(id, stages) => for step in [Step.claim_job, :finish, :pass][..3 - Int(stages) % 3] {
+      for by in [1, 2, 3, 0] { @try_step(u8(by), step, id) }
+    }
+    :add(sketch) => {
+      reply = foreman.post_call(Server.planning.add(sketch.plan()))
+      expect is_accepted(reply) == @model.add(sketch.plan())
+    }
+    :replan(id, sketch) => {
+      change = Edit.of(@model.tasks.get(id)?.plan else sketch.plan(), sketch.plan())
+      reply = foreman.post_call(Server.planning.update(id, change))
+      expect is_accepted(reply) == @model.replan(id, sketch.plan())
+    }
+    :remove(id) => {
+      reply = foreman.post_call(Server.planning.remove(Seen.of(@version(id))))
+      expect is_accepted(reply) == @model.remove(id)
+    }
+    :set_phone(id) => {
+      change = Edit<Phone>.of(@model.tasks.get(id)?.phone else "", "017{id}")
+      expect is_accepted(foreman.post_call(Server.phones.set(id, change))) == @model.set_phone(id)
+    }
+    :set_role(person, role) => if person != 0 {
+      foreman.send(Server.people.set_role(@ids[person], role))
+      @model.roles[person] = role
+    }
+    :restart => {
+      kill()
+      start([])
+    }
+  }
+}
+
+fn Pair.compare_board(self) {
+  (shown, model) = (@clients[0].send(Server.board.overview(none)), @model)
+  expect shown.rows.map(row => row.id).sorted() == model.tasks.keys().sorted()
+  for row in shown.rows {
+    task = model.tasks.get(row.id) else never
+    expect row.status.name == model.status(row.id, task)
+    expect row.worker == (task.holder.map(holder => copy names[holder]) else "")
+    expect row.homes_fed
+      == model.tasks.count((id, fed) => fed.plan.kind is :home and model.route(id).has(row.id))
+  }
+
+  expect shown.totals.homes == model.tasks.count((_, task) => task.plan.kind is :home)
+  expect shown.totals.to_inspect == model.tasks.count((_, task) => task.progress is :finished)
+  expect shown.totals.to_build == model.tasks.count((_, task) => task.progress is :open | :claimed)
+  expect shown.totals.hours_left.units == model.tenths_left(model.tasks.keys())
+  for path in shown.best {
+    route = model.route(path.end)
+    expect (path.homes, path.hours.units) == (model.gain(route), model.tenths_left(route))
+  }
+}
+
+fn Pair.compare_screens_of(self, person: Person) {
+  (client, model, role) = (@clients[person], @model, @model.roles[person])
+  if role is :waiting {
+    expect client.send(Server.jobs.list()) fails e and e.kind is :forbidden
+    return
+  }
+
+  for id, task in model.tasks {
+    shown = client.send(Server.details.of_job(id))
+    is_holder = task.holder == person and task.progress != :passed
+    expect shown.phone == if role != :crew or is_holder { task.phone } else { none }
+    expect shown.row.steps == Step.all.filter(step => model.may_take(person, step, task))
+    expect shown.route.map(row => row.id) == model.route(id).reversed()
+    expect shown.events.reversed().map(event => "{event.person} {event.what.name} {event.job_id}")
+      == model.history.filter(line => line.ends_with(" {id}"))
+  }
+
+  if client.send(Server.agenda.mine()) is :inspecting(queue) {
+    expect queue.size == model.tasks.count((_, task) => task.progress is :finished)
+    for inspection in queue { expect inspection.lights == model.gain([inspection.row.id]) }
+  }
+}
+
+type Actions = List<Action> where it.size <= 24
+
+test "the server agrees with a plain model of the rules" (actions: Actions) with scenarios {
+  set_time_limit(5m)
+  play(() => {
+    var pair = Pair { clients: [signed_in("foreman")], ids: [""] }
+    for person in 1..names.size {
+      (client, id) = invited(names[person], pair.model.roles[person])
+      pair.clients.push(client)
+      pair.ids.push(id)
+    }
+
+    // A pole feeds a house and a span, which feeds two more houses.
+    first_jobs: List<(Kind, Number?)> = [
+      (:pole, none), (:home, 1), (:span, 1), (:home, 3), (:home, 3),
+    ]
+    for (kind, feeder) in first_jobs { pair.perform(:add(Sketch { kind, feeder, is_long: false })) }
+    for action in [Action.set_phone(4), :advance(1, 0), :advance(5, 0)] + actions {
+      pair.perform(action)
+      pair.compare_board()
+    }
+
+    for person in 0..names.size { pair.compare_screens_of(u8(person)) }
+  })
+}
