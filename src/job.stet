@@ -55,6 +55,11 @@ pub table Stage.allows(self, step: Step) -> Bool {
 pub fn Job.after(self, step: Step, person: Text, fault: Text) -> Job {
   require @stage.allows(step) and not (step is :pass and @workers.has(person))
   claim result.plan == @plan and result.is_passed() == (step is :pass)
+  claim result.fault == match step {
+    :send_back | :reopen => fault
+    :pass => ""
+    else => @fault
+  }
 
   match (step, @stage) {
     (:claim_job, _) => {
