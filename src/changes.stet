@@ -7,6 +7,7 @@ pub fn State.add_job(edit self, caller: Planner, now: Moment, plan: Plan) -> Job
   revision =
     @record(Event { job_id: id, job_name: plan.name, what: :added, by: caller.id, at: now })
   @jobs.insert(id, Job { plan, revision })
+  proof keeps_way(old @saved_jobs(), @saved_jobs(), plan.feeder, id, old @jobs.size(), @jobs.size())
   @last_job_id = id
   id
 }
@@ -28,6 +29,7 @@ pub fn State.replan_job(edit self, caller: Planner, now: Moment, id: JobId, plan
   revision =
     @record(Event { job_id: id, job_name: plan.name, what: :edited, by: caller.id, at: now })
   @jobs.put(id, Job { ..saved, plan, revision })
+  proof keeps_way(old @saved_jobs(), @saved_jobs(), plan.feeder, id, old @jobs.size(), @jobs.size())
   if plan.kind != :home { @phones.remove(id) }
 }
 
