@@ -55,6 +55,8 @@ pub spec fn has_same_homes_ready(before: SavedJobs, after: SavedJobs) -> Bool {
   every home: JobId { is_ready(after, home) == is_ready(before, home) }
 }
 
+// ## The proof
+
 // Whether each job that has passed in both has the same feeder and kind in both.
 pub spec fn keeps_passed_work(a: SavedJobs, b: SavedJobs) -> Bool {
   every id: JobId {
@@ -64,6 +66,8 @@ pub spec fn keeps_passed_work(a: SavedJobs, b: SavedJobs) -> Bool {
   }
 }
 
+// A ready home's route has only passed jobs, and those don't move. So whatever else has changed,
+// it's still ready just if they're all still passed.
 pub proof fn readiness_follows_passes(before: SavedJobs, after: SavedJobs) {
   require keeps_passed_work(before, after)
   claim if every id: JobId { has_passed(after, id) == has_passed(before, id) } {
@@ -86,50 +90,40 @@ pub proof fn readiness_follows_passes(before: SavedJobs, after: SavedJobs) {
   }
 }
 
-spec fn has_passed_route(route_in: SavedJobs, passes_in: SavedJobs, end: JobId) -> Bool {
-  every job: JobId {
-    if feeds(route_in, job, end) { has_passed(passes_in, job) }
-  }
-}
-
+// If a job is live in `a`, it's live in `b` just if all of its route in `a` has passed in `b`.
 spec fn stays_live(a: SavedJobs, b: SavedJobs, end: JobId) -> Bool {
-  if is_live(a, end) {
-    has_passed(a, end) and is_live(b, end) == has_passed_route(a, b, end)
-  } else {
-    true
+  is_still_passed = every job: JobId {
+    if feeds(a, job, end) { has_passed(b, job) }
   }
+
+  not is_live(a, end) or (has_passed(a, end) and is_live(b, end) == is_still_passed)
 }
 
 proof fn passes_keep_it_live(a: SavedJobs, b: SavedJobs, end: JobId) {
   require keeps_passed_work(a, b)
   claim stays_live(a, b, end)
 
-  prove feeds_within(a, end, end, 0)
-  prove every steps: Size { walk_alike(a, b, end, steps) } by { walks_agree(a, b, end, steps) }
-}
-
-spec fn has_passed_within(
-  route_in: SavedJobs,
-  passes_in: SavedJobs,
-  end: JobId,
-  steps: Int,
-) -> Bool {
-  every job: JobId {
-    if feeds_within(route_in, job, end, steps) { has_passed(passes_in, job) }
+  prove feeds_within(a, end, end, 0) and feeds(a, end, end)
+  prove every steps: Size { stays_live_within(a, b, end, steps) } by {
+    walks_agree(a, b, end, steps)
   }
 }
 
-spec fn walk_alike(a: SavedJobs, b: SavedJobs, end: JobId, steps: Int) -> Bool {
-  if has_passed_within(a, a, end, steps) {
-    has_passed_within(b, b, end, steps) == has_passed_within(a, b, end, steps)
-  } else {
-    true
+// This is `stays_live` for the first steps of the route, so that it can be proved a step at a time.
+spec fn stays_live_within(a: SavedJobs, b: SavedJobs, end: JobId, steps: Int) -> Bool {
+  not has_passed_within(a, a, end, steps)
+    or has_passed_within(b, b, end, steps) == has_passed_within(a, b, end, steps)
+}
+
+spec fn has_passed_within(routes: SavedJobs, passes: SavedJobs, end: JobId, steps: Int) -> Bool {
+  every job: JobId {
+    if feeds_within(routes, job, end, steps) { has_passed(passes, job) }
   }
 }
 
 proof fn walks_agree(a: SavedJobs, b: SavedJobs, end: JobId, steps: Size) {
   require keeps_passed_work(a, b)
-  claim walk_alike(a, b, end, steps)
+  claim stays_live_within(a, b, end, steps)
   decreases steps
 
   prove feeds_within(a, end, end, steps) and feeds_within(b, end, end, steps)

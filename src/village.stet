@@ -63,11 +63,12 @@ pub fn Village.new(saved: Map<JobId, Job>) -> Village {
     jobs.push(found)
   }
 
+  // There are as many different ids as saved jobs, so none was left out.
   proof pigeonhole(ids, id => id, saved.keys())
   Village { ids, jobs, is_live: lines.live_jobs(), lines }
 }
 
-// Nothing is claimed of this order, since Village.new checks all that it needs of it.
+// This order is only tested. Village.new checks that it has each job once, after its feeder.
 fn in_branch_order(saved: Map<JobId, Job>) -> List<JobId> {
   var fed_by = Map<JobId?, List<JobId>>()
   for id, found in saved { fed_by.get_or_insert(found.plan.feeder, []).push(id) }
@@ -131,6 +132,8 @@ pub fn Village.ids_fed_by(self, id: JobId) -> List<JobId> {
 
   fed
 }
+
+// ## From places in the network to saved jobs
 
 // The network's routes are those that the saved feeders give.
 pub proof fn Village.has_saved_routes(self, saved: SavedJobs, end: Size) {
