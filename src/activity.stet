@@ -4,6 +4,7 @@ import ../share/history { Happening }
 import ../share/plans { JobId }
 import ./account
 import ./job { Event }
+import ./roles
 import ./state { State }
 
 pub data EventRow {
@@ -34,6 +35,8 @@ pub data EventPage { events: List<EventRow>, older: Int? }
 const page_size = 10
 
 export query recent(user: User, db: State, before: Int?) -> EventPage {
+  claim succeeds == (roles.with_rank(user.role) != :waiting)
+
   events = shown(db, db.history_before(state.member(user), before else Int.max_value(), page_size))
   oldest = events.last()?.number else 1
   EventPage { events, older: if oldest > 1 { oldest } else { none } }

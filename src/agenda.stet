@@ -3,6 +3,7 @@ import server/backend { User }
 import ./job { Step }
 import ./jobs { JobRow }
 import ./ranking
+import ./roles
 import ./state { State }
 import ./village { Village }
 
@@ -18,6 +19,8 @@ pub type Agenda = wiring(Wiring) | inspecting(List<Inspection>)
 const suggestion_count = 8
 
 export query mine(user: User, db: State) -> Agenda {
+  claim succeeds == (roles.with_rank(user.role) != :waiting)
+
   caller = state.member(user)
   whole = Village(db.all_jobs(caller))
   rows = jobs.all_rows(db, caller, whole)

@@ -3,11 +3,14 @@ import calls { Edit, Seen }
 import server/backend { Now, User }
 import ../share/plans { JobId, JobVersion, Plan }
 import ./jobs { JobRow }
+import ./roles
 import ./state { State }
 import ./village { Village }
 
 // The poles and spans that could feed a job, or a new one if `id` is none.
 export query feeders(user: User, db: State, id: JobId?) -> List<JobRow> {
+  claim succeeds == (roles.with_rank(user.role) is :foreman)
+
   caller = state.member(user)
   _ = caller.as_planner()
   whole = Village(db.all_jobs(caller))
