@@ -7,6 +7,7 @@ Each says what the app does until the owner decides otherwise.
 - **Whose work is a job that changed hands?** It's the work of everyone who ever claimed it, so none of them may pass it, even after becoming an inspector.
 - **May the foreman inspect, or an inspector do wiring?** No to both. The foreman may do wiring.
 - **May one house feed another?** No. Only the supply, a pole or a span feeds a job.
+- **Should claiming a house be enough to see its phone number?** It is. So any of the crew can read an open house's number by claiming it and handing it back, though the history shows that they did.
 - **Should the screens be in Bangla?** They're in English. Names and notes can be in any script.
 
 ## Rules that always hold
@@ -24,10 +25,12 @@ The work:
 - Nobody passes their own work.
 - A job has one holder at a time, and nobody can claim it from under them.
 - A home is ready only when its own wiring and every job back to the supply have passed.
-- Reopening a job takes readiness from exactly the homes that it feeds. The jobs beyond it stay passed, so those homes are ready again as soon as it passes again.
+- Reopening a job takes readiness from exactly the homes that it feeds, and changes neither its plan nor any other job. So those homes are ready again as soon as it passes again.
+- Only a pass or a reopening changes which homes are ready.
 - Every job leads back to the supply. No line runs in a loop, and no house feeds another job.
 - Work that's finished or passed can't be moved to another feeder or turned into another kind of job.
-- Every change to a job is recorded under the name of whoever made it, and the record is never changed.
+- A job can be removed only while it's open and feeds nothing. Its number isn't used again.
+- Every change to a job is recorded under the name of whoever made it. The record says truly what happened, and is never changed.
 
 ## Other rules that a user would notice
 - A path runs from the supply to one job. It gains each home that would become ready if all of its jobs passed, which includes cut-off homes on its side branches.
@@ -36,7 +39,6 @@ The work:
 - My work offers the crew up to eight open jobs, in the order of the best path that each is on. It shows an inspector first the job whose pass would make the most homes ready.
 - Jobs can be claimed and passed in any order, whether or not their feeder is done.
 - An estimate is from 0.1 to 999 hours, in tenths.
-- Sending back and reopening need a reason. A job that's sent back returns to whoever finished it, and one that's reopened is free for anyone to claim.
+- Sending back and reopening need a reason. A job that's sent back returns to whoever finished it, and one that's reopened is free for anyone to claim. It shows the reason until it passes.
 - Whoever finished a job can take that back until it's inspected.
-- A job can be removed only while it's open and feeds nothing. Its number isn't used again.
 - Someone who is disabled or given another role keeps the jobs that they hold, until those are handed back.

@@ -6,30 +6,46 @@ A work board for a village wiring crew. The foreman lists poles, cable spans and
 
 Open http://127.0.0.1:8081, and sign in with those as the foreman. Others join, or are invited, and the foreman gives them their roles under People. `stet run` prints the mail that it would send. It and the tests need Node 22.15 or later, and the tests also use Chromium and Python 3.
 
-NOTES.md has the rules and the open questions. Start reading at src/state.stet for the data and its rules, src/access.stet for who may do what, and src/network.stet and src/ranking.stet for the sums. The screens are in site/src/.
+NOTES.md has the rules and the open questions. Start reading at src/state.stet for the data and its rules, src/access.stet for who may do what, src/readiness.stet for what makes a home ready, and src/network.stet and src/ranking.stet for the sums. The screens are in site/src/.
 
 ## What's proved
-For every mutation:
+The proofs are about the server, and about calls that return. They take the word of Stet's store and sign-in code.
+
+For every mutation, including any that's added later:
 - No account passes a job that it has ever claimed. Nothing stops a foreman from giving one person two accounts.
 - Each step is taken in order, by someone in the right role. Only the foreman changes the list of jobs or a phone number.
-- A job's feeder is the supply, or a pole or a span on the list. Finished or passed work keeps its feeder and its kind.
-- Every change to a job adds a line to the history under its maker's name, and no line is ever changed. What the line says happened is only tested.
+- Reopening a job takes readiness from exactly the homes that it feeds, and changes neither its plan nor any other job.
+- Only a pass or a reopening changes which homes are ready, so no edit to the list can.
+- A job's feeder is the supply, or a pole or a span on the list. A job is only ever given a feeder that leads back to the supply. Finished or passed work keeps its feeder and its kind.
+- A job is removed only while it's open and feeds nothing, and its number is never used again.
+- Every change to a job adds one line to the history, and no line is ever changed. The line has its maker, the time, the job's name and what happened, with a reason just when the job was sent back or reopened. No other line is added.
 
-For every network, in the functions that work these out:
-- A home is ready exactly when it and every job back to the supply have passed.
-- If one job stops being passed and nothing else changes, just the homes that it feeds stop being ready. That the Reopen button changes only that job is tested.
-- Each ranked path has the right jobs, hours and homes, with none counted twice. The paths are in order of homes for each hour, and none whose last job gains a home is left out.
+For the mutations and queries that there are today:
+- Each of the seven steps is accepted exactly when that person may take it and saw the job as it is now, and it leaves that job at the right stage. Reopen takes readiness from just the homes of the job that was asked for.
+- For the board's drawing, the table of jobs and a job's screen, a home is sent as Ready exactly when its own wiring and every saved job back to the supply have passed, and as Cut off exactly when its own has and one of the others hasn't. The board and the table have every job once, and the board's counts of ready and cut-off homes agree with its marks. A job's screen lists just the homes that it feeds.
+- The board recommends a path until every home is ready. Its hours and its number of homes are right, and no path from the supply, listed or not, gains more homes for each hour.
+- Every query about the village refuses someone who is waiting.
+- Setting, changing or clearing a household's phone number makes no difference to what any query about the village tells someone who may not see it, even in a refusal. src/privacy.stet lists those queries, and a new one has to be added there. One function alone can read a number, and it gives that only to the foreman, an inspector or the job's holder.
 
-One function alone can read a household's phone number, and it gives that only to the foreman, an inspector or the job's holder.
+For every network, in the functions that rank its paths:
+- A path is listed just if its last job gains a home, and only once. Each has the right jobs, hours and homes. They're in order of homes for each hour, with ties as NOTES.md has them.
+- "Looking ahead" takes the best path each time, counts no job or home twice, and stops early only once every home is lit.
+
+## What's checked as it runs
+- That the walk which orders the jobs gives each a place, once and after its feeder. If it didn't, the query would fail, and show no wrong mark.
+- That only the foreman sets someone else's name.
+- The rules about feeders, on rows that another release saved. The other rules are about changes, and say nothing of such rows.
 
 ## What's only tested
-- Turning the saved jobs into that network, and its answers into each screen's statuses, totals and lists.
-- That no path at all beats the first, the order of ties, "Looking ahead", and the drawing.
-- That visitors and people who are waiting see nothing. Reading a job takes a `Member`, which they can't get.
-- Screens that are out of date, people acting at once, lost replies, crashes and restarts.
+src/routes.tests compares the server with a plain model of NOTES.md, on generated actions. That and the other tests cover:
+- That a valid addition, edit, removal or phone number is accepted and saved as it was given, that those who may see a number do, and that the reason which is saved is the one that was typed.
+- The other statuses and totals, the history as it's listed, My work, each path's title and rate, which jobs and homes the board marks for a path, and the way from the ranking to the rest of the Paths screen.
+- The order of the drawing, and all that the page does with the server's answers.
+- That visitors see nothing, and that only the foreman lets people in and gives out roles.
+- That no mutation's reply gives away a phone number, to the rest of the crew or to someone who once held the job.
+- Edits from screens that are out of date, lost replies, crashes and restarts.
+- People acting at once. The gate runs each of four races about 200 times, with the callers arriving at different moments.
 - A village of 2,000 jobs, whose board took the server 0.04 s. That time grows with the square of the number of jobs.
-
-That no line runs in a loop is checked on every change.
 
 ## Stet's parts
 The page uses the look, data_table, zoomable, dialog, toasts, tabs, menus, relative_time, avatar and icons. It leaves these:
