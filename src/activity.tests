@@ -1,0 +1,28 @@
+import calls { Edit }
+import test_tabs { css }
+import server/scenarios { TestClient }
+import ./fixtures { act, new_team }
+import ./main { play }
+
+with scenarios, test_tabs
+
+fn rename(member: TestClient, name: account.UserName) {
+  _ = member.send(Server.account.rename(Edit.of(member.send(Server.account.me()).name, name)))
+}
+
+test "nobody can put their own steps down to someone else by changing their name" {
+  play(() => {
+    team = new_team()
+    team.add(:home, "Amena", 2.0, none)
+    act(team.rafiq, :claim_job, 1)
+    rename(team.rafiq, "salma")
+    tab = team.foreman.open_tab(each("/jobs/1", "/work"))
+    expect tab.texts(css(".events p")) == ["rafiq (now salma) claimed Amena", "Foreman added Amena"]
+
+    act(team.rafiq, :hand_back, 1)
+    rename(team.rafiq, "rafiq")
+    tab.reload()
+    expect tab.texts(css(".events p"))
+      == ["salma (now rafiq) handed back Amena", "rafiq claimed Amena", "Foreman added Amena"]
+  })
+}
