@@ -3,16 +3,16 @@
 import calls { CallError, Edit, Seen }
 import server/scenarios { TestClient, kill, start }
 import ../share/plans { Hours, JobId, JobVersion, Kind, Phone, Plan }
-import ./account { signed_in }
+import ./account { UserName, signed_in }
 import ./fixtures { step_call }
 import ./job { Step }
 import ./main { play }
 import ./people { invited }
 import ./roles { Role }
 
-const names: List<Text> = ["Foreman", "rafiq", "salma", "nasrin"]
+const first_names: List<Text> = ["Foreman", "rafiq", "salma", "nasrin"]
 
-// A person is their place in `names`.
+// A person is their place in `first_names`.
 type Person = u8 where it < 4
 type Progress = open | claimed | finished | passed
 
@@ -26,11 +26,15 @@ data Task {
   phone: Phone? = none,
 }
 
+// `name` is what its maker was called at the time.
+data Line { by: Person, name: Text, what: Text, id: JobId }
+
 type Model {
+  names: List<Text> = first_names,
   roles: List<Role> = [:foreman, :crew, :crew, :inspector],
   tasks: Map<JobId, Task> = Map(),
   added: Int = 0,
-  history: List<Text> = [],
+  history: List<Line> = [],
 }
 
 // From a job back to the supply.
@@ -89,7 +93,7 @@ fn Model.may_take(self, by: Person, step: Step, task: Task) -> Bool {
 }
 
 fn Model.record(edit self, by: Person, what: Str, id: JobId) {
-  @history.push("{names[by]} {what} {id}")
+  @history.push(Line { by, name: @names[by], what, id })
   if edit @tasks.get(id) is some(task) { task.revision = @history.size }
 }
 
@@ -168,6 +172,7 @@ type Action =
   | remove(id: Number)
   | set_phone(id: Number)
   | set_role(of: Person, role: Role)
+  | rename(by: Person, like: Person)
   | restart
 
 fn Sketch.plan(self) -> Plan {
@@ -223,6 +228,10 @@ fn Pair.perform(edit self, action: Action) {
       foreman.send(Server.people.set_role(@ids[person], role))
       @model.roles[person] = role
     }
+    :rename(person, like) => {
+      change = Edit<UserName>.of(@model.names[person], first_names[like])
+      @model.names[person] = @clients[person].send(Server.account.rename(change))
+    }
     :restart => {
       kill()
       start([])
@@ -236,7 +245,7 @@ fn Pair.compare_board(self) {
   for row in shown.rows {
     task = model.tasks.get(row.id) else never
     expect row.status.name == model.status(row.id, task)
-    expect row.worker == (task.holder.map(holder => copy names[holder]) else "")
+    expect row.worker == (task.holder.map(holder => copy model.names[holder]) else "")
     expect row.homes_fed
       == model.tasks.count((id, fed) => fed.plan.kind is :home and model.route(id).has(row.id))
   }
@@ -265,7 +274,7 @@ fn Pair.compare_screens_of(self, person: Person) {
     expect shown.row.steps == Step.all.filter(step => model.may_take(person, step, task))
     expect shown.route.map(row => row.id) == model.route(id).reversed()
     expect shown.events.reversed().map(event => "{event.person} {event.what.name} {event.job_id}")
-      == model.history.filter(line => line.ends_with(" {id}"))
+      == model.history.filter(line => line.id == id).map(line => "{line.name} {line.what} {id}")
   }
 
   if client.send(Server.agenda.mine()) is :inspecting(queue) {
@@ -280,8 +289,8 @@ test "the server agrees with a plain model of the rules" (actions: Actions) with
   set_time_limit(5m)
   play(() => {
     var pair = Pair { clients: [signed_in("foreman")], ids: [""] }
-    for person in 1..names.size {
-      (client, id) = invited(names[person], pair.model.roles[person])
+    for person in 1..first_names.size {
+      (client, id) = invited(first_names[person], pair.model.roles[person])
       pair.clients.push(client)
       pair.ids.push(id)
     }
@@ -296,6 +305,6 @@ test "the server agrees with a plain model of the rules" (actions: Actions) with
       pair.compare_board()
     }
 
-    for person in 0..names.size { pair.compare_screens_of(u8(person)) }
+    for person in 0..first_names.size { pair.compare_screens_of(u8(person)) }
   })
 }
