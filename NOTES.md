@@ -40,5 +40,6 @@ The work:
 - Jobs can be claimed and passed in any order, whether or not their feeder is done.
 - An estimate is from 0.1 to 999 hours, in tenths.
 - Sending back and reopening need a reason. A job that's sent back returns to whoever finished it, and one that's reopened is free for anyone to claim. It shows the reason until it passes.
+- Anyone can change their own name. A line of the history keeps the name that its maker had then, and adds their new one, as in "Rafiq (now Rafiq Mia)". Lines from the first release have no saved name, and show only the new one.
 - Whoever finished a job can take that back until it's inspected.
 - Someone who is disabled or given another role keeps the jobs that they hold, until those are handed back.

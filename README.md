@@ -18,7 +18,7 @@ For every mutation, including any that's added later:
 - Only a pass or a reopening changes which homes are ready, so no edit to the list can.
 - A job's feeder is the supply, or a pole or a span on the list. A job is only ever given a feeder that leads back to the supply. Finished or passed work keeps its feeder and its kind.
 - A job is removed only while it's open and feeds nothing, and its number is never used again.
-- Every change to a job adds one line to the history, and no line is ever changed. The line has its maker, the time, the job's name and what happened, with a reason just when the job was sent back or reopened. No other line is added.
+- Every change to a job adds one line to the history, and no line is ever changed. The line has its maker and what they were called then, the time, the job's name and what happened, with a reason just when the job was sent back or reopened. No other line is added.
 
 For the mutations and queries that there are today:
 - Each of the seven steps is accepted exactly when that person may take it and saw the job as it is now, and it leaves that job at the right stage. Reopen takes readiness from just the homes of the job that was asked for.

@@ -7,26 +7,38 @@ import ./job { Event }
 import ./roles
 import ./state { State }
 
+// `person` is what its maker was called at the time. `new_name` is what they're called now, if
+// that's different, so that nobody can borrow a name for a step and then give it back.
 pub data EventRow {
   key number: Int,
   job_id: JobId,
   job_name: Text,
   what: Happening,
   person: Text,
+  new_name: Text?,
   at: Moment,
   fault: Text,
 }
 
 pub fn shown(db: State, events: [(Int, Event)]) -> List<EventRow> {
-  events.map(((number, event)) => EventRow {
+  events.map(((number, event)) => row_for(number, event, account.name_of(db, event.by)))
+}
+
+fn row_for(number: Int, event: Event, name_now: Text) -> EventRow {
+  claim if event.by_name is some(name_then) { result.person == name_then }
+  claim (result.new_name else result.person) == name_now
+
+  person = event.by_name else name_now
+  EventRow {
     number,
     job_id: event.job_id,
     job_name: event.job_name,
     what: event.what,
-    person: account.name_of(db, event.by),
+    person,
+    new_name: if name_now == person { none } else { name_now },
     at: event.at,
     fault: event.fault,
-  })
+  }
 }
 
 // `older` is what to pass as `before` for the next page, if there is one.

@@ -26,3 +26,9 @@ test "nobody can put their own steps down to someone else by changing their name
       == ["salma (now rafiq) handed back Amena", "rafiq claimed Amena", "Foreman added Amena"]
   })
 }
+
+test "a line from before names were saved shows its maker's name now" {
+  event = Event { job_id: 1, job_name: "Amena", what: :claimed, by: "m1", at: Moment.epoch() }
+  row = row_for(1, event, "rafiq")
+  expect row.person == "rafiq" and row.new_name is none
+}

@@ -77,10 +77,10 @@ pub fn State.take_step(
   @jobs.put(id, changed)
 }
 
-// Returns the event's number.
+// Signs the event with its maker's name, and returns its number.
 fn State.record(edit self, take event: Event) -> Int {
   number = @history.size() + 1
-  @history.insert(number, event)
+  @history.insert(number, Event { ..event, by_name: @names.get(event.by) })
   number
 }
 

@@ -76,13 +76,14 @@ pub fn Job.after(self, step: Step, person: Text, fault: Text) -> Job {
   }
 }
 
-// A line of the history. It keeps the job's name, so that it still makes sense if the job is
-// removed.
+// A line of the history. It keeps the job's name and its maker's, so that it says the same after
+// the job is removed, or either is renamed.
 pub data Event {
   job_id: JobId,
   job_name: Text,
   what: Happening,
   by: Text,
+  by_name: Text? = none,  // The first release didn't save this.
   at: Moment,
   fault: Text = "",
 }

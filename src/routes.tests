@@ -273,8 +273,11 @@ fn Pair.compare_screens_of(self, person: Person) {
     expect shown.phone == if role != :crew or is_holder { task.phone } else { none }
     expect shown.row.steps == Step.all.filter(step => model.may_take(person, step, task))
     expect shown.route.map(row => row.id) == model.route(id).reversed()
-    expect shown.events.reversed().map(event => "{event.person} {event.what.name} {event.job_id}")
-      == model.history.filter(line => line.id == id).map(line => "{line.name} {line.what} {id}")
+    (events, lines) = (shown.events.reversed(), model.history.filter(line => line.id == id))
+    expect events.map(event => "{event.person} {event.what.name} {event.job_id}")
+      == lines.map(line => "{line.name} {line.what} {id}")
+    expect events.map(event => copy (event.new_name else event.person))
+      == lines.map(line => copy model.names[line.by])
   }
 
   if client.send(Server.agenda.mine()) is :inspecting(queue) {

@@ -95,6 +95,7 @@ fn records_truly(before: State, after: State, role: Role, time: Moment) -> Bool 
     number == (now?.revision else after.history.size())
       and what_happened(was, now, role) == event.what
       and event.job_name == (now?.plan.name else was?.plan.name else "")
+      and event.by_name == after.names.get(event.by)
       and event.at == time
       and gives_reason(event, now)
   })

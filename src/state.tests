@@ -234,6 +234,18 @@ test "a line has its job's name, the time, and the reason that the job shows" {
   expect broken_by(:foreman, :passed("bina", "chand"), db => db.force_as(said, reopened)) == untrue
 }
 
+test "a line has the name that its maker has at the time" {
+  var before = three_poles(:open)
+  before.names.put("ali", "Ali")
+  name: Text? = each("Ali", "Bina", none)
+  broken = broken_after(before, :crew, db => {
+    db.history.insert(4, Event { ..line(1, :claimed), by_name: name })
+    db.jobs.put(1, Job { ..pole_at(:claimed("ali")), revision: 4 })
+  })
+
+  expect broken == if name == "Ali" { "" } else { untrue }
+}
+
 test "no line is added when nothing happened, and no step gets two" {
   expect broken_by(:waiting, db => { _ = db.record(line(each(1, 9), :edited)) }) == untrue
   twice = broken_by(:crew, db => {

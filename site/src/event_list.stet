@@ -10,7 +10,9 @@ pub view EventList(events: List<EventRow>) {
         <Avatar name={happened.person}/>
         <div>
           <p>
-            "{happened.person} {happened.what.verb} "
+            "{happened.person} "
+            if happened.new_name is some(name) { "(now {name}) " }
+            "{happened.what.verb} "
             <a href="/jobs/{happened.job_id}">{happened.job_name}</a>
           </p>
           if not happened.fault.is_empty() { <q class="fault">{happened.fault}</q> }
