@@ -2,6 +2,7 @@ import calls { Edit }
 import test_tabs { css }
 import server/scenarios { TestClient }
 import ./fixtures { act, new_team }
+import ./job { Step }
 import ./main { play }
 
 with scenarios, test_tabs
@@ -31,4 +32,24 @@ test "a line from before names were saved shows its maker's name now" {
   event = Event { job_id: 1, job_name: "Amena", what: :claimed, by: "m1", at: Moment.epoch() }
   row = row_for(1, event, "rafiq")
   expect row.person == "rafiq" and row.new_name is none
+}
+
+test "a job's long history comes a page at a time, and skips nothing" {
+  play(() => {
+    team = new_team()
+    for name in ["Amena", "Babul"] { team.add(:home, name, 2.0, none) }
+    for step in [Step.claim_job, :hand_back].repeat(7) {
+      act(team.rafiq, step, 2)
+      act(team.salma, step, 1)
+    }
+
+    tab = team.foreman.open_tab("/jobs/2")
+    round: List<Text> = ["rafiq handed back Babul", "rafiq claimed Babul"]
+    expect tab.texts(css(".events p")) == round.repeat(5)
+    tab.click("Older")
+    expect tab.texts(css(".events p")) == round.repeat(2) + ["Foreman added Babul"]
+    expect not tab.is_visible("Older")
+    tab.click("Newest")
+    expect tab.count(css(".events p")) == 10
+  })
 }
