@@ -20,7 +20,12 @@ pub data EventRow {
   fault: Text,
 }
 
+const page_size = 10
+
 pub fn shown(db: State, events: [(Int, Event)]) -> List<EventRow> {
+  // Any of the crew can make the history as long as they like, so no reply may grow with it.
+  proved require events.size <= page_size
+
   events.map(((number, event)) => row_for(number, event, account.name_of(db, event.by)))
 }
 
@@ -43,8 +48,6 @@ fn row_for(number: Int, event: Event, name_now: Text) -> EventRow {
 
 // `older` is what to pass as `before` for the next page, if there is one.
 pub data EventPage { events: List<EventRow>, older: Int? }
-
-const page_size = 10
 
 export query recent(user: User, db: State, before: Int?) -> EventPage {
   claim succeeds == (roles.with_rank(user.role) != :waiting)
