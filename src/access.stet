@@ -44,13 +44,16 @@ pub fn State.job(self, _member: Member, id: JobId) -> Job { @saved_job(id) }
 // For claims in other modules. Code can't call it.
 pub spec fn State.saved_jobs(self) -> SavedJobs { @jobs.contents() }
 
-// The newest comes first.
-pub fn State.history_of(self, _member: Member, id: JobId) -> List<(Int, Event)> {
-  @history.all_with_key(it => it.job_id, id).reversed().to_list()
-}
-
-pub fn State.history_before(self, _member: Member, number: Int, count: Size) -> List<(Int, Event)> {
-  @history.all().before(number).reversed().limit(count).to_list()
+// The newest comes first. With no `job_id`, this is the whole village's.
+pub fn State.history_of(
+  self,
+  _member: Member,
+  job_id: JobId?,
+  before: Int?,
+  count: Size,
+) -> List<(Int, Event)> {
+  id = job_id else return @history.all().before(before).reversed().limit(count).to_list()
+  @history.all_with_key(it => it.job_id, id).before(before).reversed().limit(count).to_list()
 }
 
 // Returns none if the household has no number, or if this member may not see it.

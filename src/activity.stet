@@ -22,7 +22,7 @@ pub data EventRow {
 
 const page_size = 10
 
-pub fn shown(db: State, events: [(Int, Event)]) -> List<EventRow> {
+fn shown(db: State, events: [(Int, Event)]) -> List<EventRow> {
   // Any of the crew can make the history as long as they like, so no reply may grow with it.
   proved require events.size <= page_size
 
@@ -49,10 +49,14 @@ fn row_for(number: Int, event: Event, name_now: Text) -> EventRow {
 // `older` is what to pass as `before` for the next page, if there is one.
 pub data EventPage { events: List<EventRow>, older: Int? }
 
-export query recent(user: User, db: State, before: Int?) -> EventPage {
+// With no `job_id`, this is the whole village's history.
+export query recent(user: User, db: State, job_id: JobId?, before: Int?) -> EventPage {
   claim succeeds == (roles.with_rank(user.role) != :waiting)
 
-  events = shown(db, db.history_before(state.member(user), before else Int.max_value(), page_size))
-  oldest = events.last()?.number else 1
-  EventPage { events, older: if oldest > 1 { oldest } else { none } }
+  // One more line shows whether there's another page.
+  found = db.history_of(state.member(user), job_id, before, page_size + 1)
+  EventPage {
+    events: shown(db, found[..min(found.size, page_size)]),
+    older: if found.size > page_size { found[page_size - 1].0 } else { none },
+  }
 }

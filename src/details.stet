@@ -1,7 +1,6 @@
-// One job, with its place in the network and its history.
+// One job, with its place in the network.
 import server/backend { User }
 import ../share/plans { JobId, Phone, Plan }
-import ./activity { EventRow }
 import ./jobs { JobRow }
 import ./readiness { feeds, is_home }
 import ./roles
@@ -14,7 +13,6 @@ pub data Details {
   phone: Phone?,
   route: List<JobRow>,  // From the supply to this job.
   homes: List<JobRow>,  // Those that it feeds. A house feeds itself.
-  events: List<EventRow>,
   may_plan: Bool,
   may_remove: Bool,
   is_built: Bool,
@@ -40,7 +38,6 @@ export query of_job(user: User, db: State, id: JobId) -> Details {
     phone: db.phone_of(caller, id),
     route: jobs.rows_at(db, caller, whole, whole.lines.route_to(place)),
     homes: homes_fed_by(db, caller, whole, place),
-    events: activity.shown(db, db.history_of(caller, id)),
     may_plan: caller.may_plan(),
     may_remove: db.may_remove(caller, id),
     is_built: saved.is_built(),

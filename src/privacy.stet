@@ -16,7 +16,7 @@ import ./state { Planner, State }
 
 // Every query that reads the village. Add a case here and in `Reply` for each new one.
 pub type Query =
-  | activity(before: Int?)
+  | activity(job_id: JobId?, before: Int?)
   | agenda
   | board(chosen: JobId?)
   | details(id: JobId)
@@ -35,7 +35,7 @@ type Reply =
 
 fn reply_to(user: User, db: State, asked: Query) -> Reply {
   match asked {
-    :activity(before) => :activity(activity.recent(user, db, before))
+    :activity(job_id, before) => :activity(activity.recent(user, db, job_id, before))
     :agenda => :agenda(agenda.mine(user, db))
     :board(chosen) => :board(board.overview(user, db, chosen))
     :details(id) => :details(details.of_job(user, db, id))

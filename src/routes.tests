@@ -4,6 +4,7 @@ import calls { CallError, Edit, Seen }
 import server/scenarios { TestClient, kill, start }
 import ../share/plans { Hours, JobId, JobVersion, Kind, Phone, Plan }
 import ./account { UserName, signed_in }
+import ./activity { EventRow }
 import ./fixtures { step_call }
 import ./job { Step }
 import ./main { play }
@@ -260,6 +261,22 @@ fn Pair.compare_board(self) {
   }
 }
 
+// This reads every page, of one job or of the whole village.
+fn Pair.compare_history(self, person: Person, id: JobId?) {
+  var events = List<EventRow>(), before: Int? = none
+  loop {
+    page = @clients[person].send(Server.activity.recent(id, before))
+    events.extend(page.events)
+    before = page.older else break
+  }
+
+  lines = @model.history.filter(line => id is none or line.id == id).reversed()
+  expect events.map(event => "{event.person} {event.what.name} {event.job_id}")
+    == lines.map(line => "{line.name} {line.what} {line.id}")
+  expect events.map(event => copy (event.new_name else event.person))
+    == lines.map(line => copy @model.names[line.by])
+}
+
 fn Pair.compare_screens_of(self, person: Person) {
   (client, model, role) = (@clients[person], @model, @model.roles[person])
   if role is :waiting {
@@ -267,17 +284,14 @@ fn Pair.compare_screens_of(self, person: Person) {
     return
   }
 
+  @compare_history(person, none)
   for id, task in model.tasks {
     shown = client.send(Server.details.of_job(id))
     is_holder = task.holder == person and task.progress != :passed
     expect shown.phone == if role != :crew or is_holder { task.phone } else { none }
     expect shown.row.steps == Step.all.filter(step => model.may_take(person, step, task))
     expect shown.route.map(row => row.id) == model.route(id).reversed()
-    (events, lines) = (shown.events.reversed(), model.history.filter(line => line.id == id))
-    expect events.map(event => "{event.person} {event.what.name} {event.job_id}")
-      == lines.map(line => "{line.name} {line.what} {id}")
-    expect events.map(event => copy (event.new_name else event.person))
-      == lines.map(line => copy model.names[line.by])
+    @compare_history(person, id)
   }
 
   if client.send(Server.agenda.mine()) is :inspecting(queue) {

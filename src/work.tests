@@ -3,6 +3,7 @@ import calls { Edit }
 import server/scenarios { anonymous, kill, start }
 import ../share/plans { Plan }
 import ./account { joined }
+import ./activity
 import ./details
 import ./fixtures { Lag, act, new_team, only_winner, race, row_for, step_call, team_at_work }
 import ./main { play }
@@ -121,7 +122,7 @@ test "of a pass, a sending back and a change of mind at once, just one happens" 
     winner = only_winner(race(lags, i => rivals[i].0.post_call(step_call(rivals[i].1, version))))
     home = team.foreman.send(Server.details.of_job(1))
     expect home.row.status.name == ["ready", "redo", "claimed"][winner]
-    expect home.events.map(event => event.what.name)
+    expect team.foreman.send(Server.activity.recent(1, none)).events.map(event => event.what.name)
       == [["passed", "sent_back", "resumed"][winner], "finished", "claimed", "added"]
   })
 }

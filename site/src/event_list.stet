@@ -1,11 +1,12 @@
-// Lines of the history.
+// A page of the history.
 import avatar { Avatar }
 import widgets/relative_time { RelativeTime }
-import ../../src/activity { EventRow }
+import ../../src/activity { EventPage }
 
-pub view EventList(events: List<EventRow>) {
+// `before` is the number of the line that the page follows, or none for the newest.
+pub view EventList(page: EventPage, edit before: Int?) {
   <ul class="list events">
-    for happened in events {
+    for happened in page.events {
       <li>
         <Avatar name={happened.person}/>
         <div>
@@ -21,4 +22,12 @@ pub view EventList(events: List<EventRow>) {
       </li>
     }
   </ul>
+  <div class="row">
+    if @before is not none {
+      <button class="ghost" on.click={@before = none}>"Newest"</button>
+    }
+    if page.older is some(older) {
+      <button class="ghost end" on.click={@before = older}>"Older"</button>
+    }
+  </div>
 }

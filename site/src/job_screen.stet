@@ -4,6 +4,7 @@ import icons { Icon }
 import locale
 import widgets/toasts
 import ../../share/plans { JobId, Phone }
+import ../../src/activity
 import ../../src/details
 import ../../src/jobs { JobRow }
 import ../../src/phones
@@ -12,8 +13,9 @@ import ./job_parts { KindIcon, StatusBadge, in_homes, in_hours }
 import ./layout { Field, Shell }
 import ./step_buttons { ReopenButton, StepButtons }
 
-view JobScreen(id: JobId) at "/jobs/{id}" in Shell {
+view JobScreen(id: JobId, edit before: Int? = none) at "/jobs/{id}" in Shell {
   live job = await Server.details.of_job(id)
+  live history = await Server.activity.recent(id, @before)
   live row = @job.row
 
   <title>{@row.name}</title>
@@ -51,7 +53,7 @@ view JobScreen(id: JobId) at "/jobs/{id}" in Shell {
         <ShortList rows={@job.homes}/>
       </section>
     }
-    <section><h2>"History"</h2><EventList events={@job.events}/></section>
+    <section><h2>"History"</h2><EventList page={@history} before={edit @before}/></section>
   </div>
 }
 

@@ -8,7 +8,7 @@ import ./layout { Shell }
 
 view WorkScreen(edit before: Int? = none) at "/work" in Shell {
   live mine = await Server.agenda.mine()
-  live recent = await Server.activity.recent(@before)
+  live recent = await Server.activity.recent(none, @before)
 
   <title>"My work"</title>
   <h1>"My work"</h1>
@@ -22,15 +22,7 @@ view WorkScreen(edit before: Int? = none) at "/work" in Shell {
     <section>
       <h2>"Around the village"</h2>
       if @recent.events.is_empty() { <p class="muted">"Nothing has happened yet."</p> }
-      <EventList events={@recent.events}/>
-      <div class="row">
-        if @before is not none {
-          <button class="ghost" on.click={@before = none}>"Newest"</button>
-        }
-        if @recent.older is some(older) {
-          <button class="ghost end" on.click={@before = older}>"Older"</button>
-        }
-      </div>
+      <EventList page={@recent} before={edit @before}/>
     </section>
   </div>
 }
