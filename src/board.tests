@@ -1,6 +1,6 @@
 import test_tabs { css }
 import server/scenarios { becomes_true }
-import ./fixtures { act, new_team, team_at_work }
+import ./fixtures { act, new_team, row_for, team_at_work }
 import ./main { play }
 
 with scenarios, test_tabs
@@ -61,6 +61,20 @@ test "the board ranks the paths, and marks the jobs and homes of the one that's 
     // Once that path is done, the board goes back to the best one.
     for id in [4, 9] { team.complete(id) }
     expect becomes_true(15s, () => tab.texts(css(".marked .job")) == ["Habib"])
+  })
+}
+
+test "an inspector can go on writing a reason when another path becomes the best" {
+  play(() => {
+    team = team_at_work()
+    tab = team.nasrin.open_tab("/")
+    tab.click("Send back Habib")
+    tab.type("What's wrong?", "It has no earth.")
+    team.build(4)
+    expect becomes_true(15s, () => tab.texts(css(".gained")) == ["Chandni, Dulal, Eshita"])
+    tab.click(css("dialog .danger"))
+    expect row_for(team.nasrin, 13).fault == "It has no earth."
+    expect tab.texts(css(".recommendation a")) == ["School span"]
   })
 }
 
