@@ -1,6 +1,6 @@
 import test_tabs { css }
 import server/scenarios { becomes_true }
-import ./fixtures { act, row_for, team_at_work }
+import ./fixtures { Team, act, row_for, team_at_work }
 import ./main { play }
 import ./people
 
@@ -115,5 +115,28 @@ test "an inspector is told why they can't pass their own work" {
     tab = team.rafiq.open_tab("/jobs/13")
     expect tab.is_visible("You worked on this, so another inspector has to pass it.")
     expect not tab.is_visible("Pass Habib")
+  })
+}
+
+// Each of these reorders a list that has the Ghat span, or takes away the path that it's on.
+fn work_elsewhere(team: Team) {
+  each(team.build(4), act(team.foreman, :reopen, 1), act(team.foreman, :reopen, 12), {
+    act(team.salma, :finish, 11)
+    act(team.nasrin, :pass, 11)
+  })
+}
+
+test "on every screen, a reason that's being written outlasts the work on other jobs" {
+  set_time_limit(2m)
+  play(() => {
+    team = team_at_work()
+    tab = team.nasrin.open_tab(each("/?path=11", "/work", "/jobs/10"))
+    tab.click("Send back Ghat span")
+    tab.type("What's wrong?", "It sags.")
+    work_elsewhere(team)
+    test_tabs.wait(15s)
+    expect tab.value("What's wrong?") == "It sags." and tab.is_focused("What's wrong?")
+    tab.click(css("dialog .danger"))
+    expect row_for(team.nasrin, 10).fault == "It sags." and tab.count(css("dialog")) == 0
   })
 }
