@@ -21,7 +21,7 @@ view BoardScreen(edit path: JobId? = none) at "/" in Shell {
     <div class="board">
       if @overview.marked is some(marked) {
         <aside class="stack">
-          <Recommendation marked={marked}/>
+          <Recommendation marked={marked} rows={@overview.rows}/>
           <BestPaths best={@overview.best} marked={marked.path} on.pick={@path = value.end}/>
         </aside>
       }

@@ -3,7 +3,7 @@ import ../../src/jobs { JobRow }
 import ./job_parts { KindIcon, StatusBadge, in_hours }
 import ./step_buttons { StepButtons }
 
-pub view JobLine(row: JobRow, remark: Str = "") {
+pub view JobLine(row: JobRow, remark: Str = "", on.ask: Bool) {
   <li class="job-line">
     <div>
       <a class="job-link" href="/jobs/{row.id}"><KindIcon kind={row.kind}/>{row.name}</a>
@@ -15,6 +15,6 @@ pub view JobLine(row: JobRow, remark: Str = "") {
       if not remark.is_empty() { <small class="remark">{remark}</small> }
       if not row.fault.is_empty() { <q class="fault">{row.fault}</q> }
     </div>
-    <StepButtons row={row}/>
+    <StepButtons row={row} on.ask={on.ask(value)}/>
   </li>
 }

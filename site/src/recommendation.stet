@@ -1,5 +1,7 @@
 // The path that's marked on the drawing, and the best few to choose from.
+import ../../share/plans { JobId }
 import ../../src/board { Marked }
+import ../../src/jobs { JobRow }
 import ../../src/paths { PathRow }
 import ./job_line { JobLine }
 import ./job_parts { in_homes, in_hours }
@@ -12,7 +14,12 @@ pub fn gain(path: PathRow) -> Text {
   }
 }
 
-pub view Recommendation(marked: Marked) {
+// `rows` has every job.
+pub view Recommendation(marked: Marked, rows: List<JobRow>) {
+  // Anyone's work can change the path, so a job keeps its line while a reason is being written there.
+  var asking_about: JobId? = none
+  live kept = rows.filter(row => row.id == @asking_about and not marked.jobs.has(row))
+
   <div class="card stack recommendation">
     <hgroup>
       <p class="eyebrow">
@@ -22,7 +29,9 @@ pub view Recommendation(marked: Marked) {
       <p class="gained">{marked.homes.map(home => home.name).join(", ")}</p>
     </hgroup>
     <ol class="list">
-      for row in marked.jobs { <JobLine row={row}/> }
+      for row in marked.jobs + @kept {
+        <JobLine row={row} on.ask={@asking_about = if value { row.id } else { none }}/>
+      }
     </ol>
   </div>
 }

@@ -7,10 +7,16 @@ import ../../src/jobs { JobRow }
 import ../../src/work
 import ./job_parts { in_homes }
 
-// Reopening has its own button, since it has to say which homes it affects.
-pub view StepButtons(row: JobRow) {
+// Reopening has its own button, since it has to say which homes it affects. `on.ask` hears when
+// the form for a reason opens and closes.
+pub view StepButtons(row: JobRow, on.ask: Bool) {
   live decision = calls.deciding_on(row.version)
   var is_sending_back = false
+
+  fn ask(is_open: Bool) {
+    @is_sending_back = is_open
+    on.ask(is_open)
+  }
 
   <div class="row steps">
     if row.steps.has(:claim_job) {
@@ -58,7 +64,7 @@ pub view StepButtons(row: JobRow) {
       <small class="muted">"You worked on this, so another inspector has to pass it."</small>
     }
     if row.steps.has(:send_back) {
-      <button aria-label="Send back {row.name}" on.click={@is_sending_back = true}>
+      <button aria-label="Send back {row.name}" on.click={ask(true)}>
         "Send back"
       </button>
     }
@@ -66,7 +72,7 @@ pub view StepButtons(row: JobRow) {
       <ReasonDialog
         verb="Send back"
         name={row.name}
-        on.close={@is_sending_back = false}
+        on.close={ask(false)}
         on.give={await Server.work.send_back(@decision.seen, value)}
       >
         "It goes back to {row.worker}, with what you write here."
