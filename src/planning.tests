@@ -1,7 +1,7 @@
 import test_tabs { css }
 import server/scenarios { TestClient, anonymous }
 import ./account { joined, signed_in }
-import ./fixtures { Lag, only_winner, race, row_for, step_call, team_at_work }
+import ./fixtures { Lag, act, only_winner, race, row_for, step_call, team_at_work }
 import ./main { play }
 import ./people { invited }
 
@@ -169,5 +169,20 @@ test "a passed job's name can be corrected, and it stays ready" with test_tabs {
     tab.click("Save")
     expect team.ready_homes() == ["Amena Begum"]
     expect not team.rafiq.open_tab("/jobs/2").is_visible("Edit")
+  })
+}
+
+test "an edit can still be saved if the job is finished while the foreman is moving it"
+    with test_tabs {
+  play(() => {
+    team = team_at_work()
+    tab = team.foreman.open_tab("/jobs/11/edit")
+    tab.type("Fed from", "Bazar pole (no. 1)")
+    tab.type("Note for the crew", "Mind the pond.")
+    act(team.salma, :finish, 11)
+    test_tabs.wait(15s)
+    tab.click("Save")
+    row = row_for(team.foreman, 11)
+    expect (row.note, row.feeder_name) == ("Mind the pond.", "Ghat span")
   })
 }
