@@ -1,7 +1,7 @@
 import test_tabs { css }
 import server/scenarios { TestClient, anonymous }
 import ./account { joined, signed_in }
-import ./fixtures { Lag, act, only_winner, race, row_for, step_call, team_at_work }
+import ./fixtures { Lag, act, new_team, only_winner, race, row_for, step_call, team_at_work }
 import ./main { play }
 import ./people { invited }
 
@@ -184,5 +184,28 @@ test "an edit can still be saved if the job is finished while the foreman is mov
     tab.click("Save")
     row = row_for(team.foreman, 11)
     expect (row.note, row.feeder_name) == ("Mind the pond.", "Ghat span")
+  })
+}
+
+test "whatever has been typed, and however far the work has got, Save saves what the form shows"
+    with test_tabs {
+  play(() => {
+    team = new_team()
+    team.add(:pole, "Bazar pole", 3.0, none)
+    team.add(:home, "Amena", 2.0, none)
+    tab = team.foreman.open_tab("/jobs/2/edit")
+    (new_kind, new_feeder) = (each(false, true), each(false, true))
+    if new_kind { tab.click("Pole") }
+    if new_feeder { tab.type("Fed from", "Bazar pole (no. 1)") }
+    tab.type("Name", "Amena Begum")
+    each(act(team.rafiq, :claim_job, 2), team.build(2), team.complete(2))
+    test_tabs.wait(15s)
+
+    is_open_to_change = row_for(team.foreman, 2).status is :claimed
+    (is_pole, is_moved) = (new_kind and is_open_to_change, new_feeder and is_open_to_change)
+    expect tab.is_checked("Pole") == is_pole and (tab.value("Fed from") == "1") == is_moved
+    tab.click("Save")
+    row = row_for(team.foreman, 2)
+    expect (row.name, row.kind is :pole, row.feeder == 1) == ("Amena Begum", is_pole, is_moved)
   })
 }
