@@ -15,6 +15,14 @@ view EditScreen(id: JobId) at "/jobs/{id}/edit" in Shell {
   live feeders = await Server.planning.feeders(id)
   var draft = Draft.of(@job.plan)
 
+  // Locking a field doesn't take back what was chosen in it, and the server would refuse that.
+  task restore_locked_fields {
+    run while @job.is_built
+
+    @draft.kind.set(@job.plan.kind)
+    @draft.feeder.set(@job.plan.feeder)
+  }
+
   <title>"Edit {@job.row.name}"</title>
   <h1>"Edit {@job.row.name}"</h1>
   <form
