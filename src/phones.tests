@@ -32,6 +32,15 @@ test "a crew member sees a household's number only while they hold its job" with
   })
 }
 
+test "the Call link has a number as it's dialed" with test_tabs {
+  play(() => {
+    team = team_at_work()
+    _ = team.foreman.send(setting(3, "+880 1712-345678"))
+    tab = team.nasrin.open_tab("/jobs/3")
+    expect tab.attribute("Call +880 1712-345678", "href") == "tel:+8801712345678"
+  })
+}
+
 test "only the foreman sets a number, and only for a house" {
   play(() => {
     team = team_at_work()
