@@ -24,7 +24,7 @@ test "a crew member sees a household's number only while they hold its job" with
     tab = team.salma.open_tab("/jobs/3")
     expect not tab.received_text().contains("01712")
     tab.click("Claim Babul")
-    expect tab.attribute("Call 01712-345678", "href") == "tel:01712-345678"
+    expect tab.attribute("Call 01712-345678", "href") == "tel:01712345678"
     act(team.salma, :finish, 3)
     expect team.nasrin.send(Server.details.of_job(3)).phone == "01712-345678"
     act(team.nasrin, :pass, 3)
@@ -38,6 +38,15 @@ test "the Call link has a number as it's dialed" with test_tabs {
     _ = team.foreman.send(setting(3, "+880 1712-345678"))
     tab = team.nasrin.open_tab("/jobs/3")
     expect tab.attribute("Call +880 1712-345678", "href") == "tel:+8801712345678"
+  })
+}
+
+test "a number that can't be dialed is shown with no link" with test_tabs {
+  play(() => {
+    team = team_at_work()
+    _ = team.foreman.send(setting(3, "880+1712"))
+    tab = team.nasrin.open_tab("/jobs/3")
+    expect tab.is_visible("Household's phone: 880+1712") and not tab.is_visible("Call 880+1712")
   })
 }
 

@@ -40,7 +40,7 @@ view JobScreen(id: JobId, edit before: Int? = none) at "/jobs/{id}" in Shell {
   if @job.may_plan and @row.kind is :home {
     <PhoneForm id={id} phone={@job.phone else ""}/>
   } else if @job.phone is some(phone) {
-    <p><a class="button" href="tel:{phone}"><Icon name={icons.phone}/>"Call {phone}"</a></p>
+    <CallLink phone={phone}/>
   }
   <div class="columns">
     <section class="route">
@@ -73,6 +73,16 @@ view Notices(row: JobRow, route: List<JobRow>) {
     </p>
   }
   if not row.note.is_blank() { <p class="alert note">{row.note}</p> }
+}
+
+view CallLink(phone: Phone) {
+  <p>
+    if Href.tel(phone) is some(link) {
+      <a class="button" href={link}><Icon name={icons.phone}/>"Call {phone}"</a>
+    } else {
+      "Household's phone: {phone}"
+    }
+  </p>
 }
 
 view PhoneForm(id: JobId, phone: Phone) {
