@@ -1,15 +1,10 @@
-import calls { Edit }
 import test_tabs { css }
-import server/scenarios { TestClient }
-import ./fixtures { act, new_team }
+import server/scenarios
+import ./fixtures { act, new_team, rename }
 import ./job { Step }
 import ./main { play }
 
 with scenarios, test_tabs
-
-fn rename(member: TestClient, name: account.UserName) {
-  _ = member.send(Server.account.rename(Edit.of(member.send(Server.account.me()).name, name)))
-}
 
 test "nobody can put their own steps down to someone else by changing their name" {
   play(() => {

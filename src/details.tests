@@ -1,6 +1,6 @@
 import test_tabs { css }
 import server/scenarios { becomes_true }
-import ./fixtures { Team, act, row_for, team_at_work }
+import ./fixtures { Team, act, new_team, rename, row_for, team_at_work }
 import ./main { play }
 import ./people
 
@@ -138,5 +138,18 @@ test "on every screen, a reason that's being written outlasts the work on other 
     expect tab.value("What's wrong?") == "It sags." and tab.is_focused("What's wrong?")
     tab.click(css("dialog .danger"))
     expect row_for(team.nasrin, 10).fault == "It sags." and tab.count(css("dialog")) == 0
+  })
+}
+
+test "the longest names fit a phone's screen" {
+  set_time_limit(2m)
+  play(() => {
+    team = new_team()
+    team.add(:home, "W".repeat(60), 2.0, none)
+    rename(team.rafiq, "R".repeat(100))
+    team.build(1)
+    tab = team.foreman.open_tab("/jobs/1")
+    tab.resize(390, 800)
+    expect not tab.overflows_horizontally(css("html"))
   })
 }

@@ -1,9 +1,9 @@
 // The people and the village that the scenes share.
-import calls { ExportCall, Seen }
+import calls { Edit, ExportCall, Seen }
 import tasks
 import server/scenarios { Reply, TestClient, wait }
 import ../share/plans { Estimate, JobId, JobName, JobVersion, Kind, Plan }
-import ./account { signed_in }
+import ./account { UserName, signed_in }
 import ./job { Step }
 import ./jobs { JobRow }
 import ./people { invited }
@@ -80,6 +80,10 @@ pub fn Team.ready_homes(self) -> List<Text> {
 pub fn row_for(member: TestClient, id: JobId) -> JobRow {
   copy (member.send(Server.jobs.list()).rows.first_where(row => row.id == id)
     else panic("not listed"))
+}
+
+pub fn rename(member: TestClient, name: UserName) {
+  _ = member.send(Server.account.rename(Edit.of(member.send(Server.account.me()).name, name)))
 }
 
 // Takes a step from a screen that's up to date.
