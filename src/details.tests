@@ -141,15 +141,24 @@ test "on every screen, a reason that's being written outlasts the work on other 
   })
 }
 
-test "the longest names fit a phone's screen" {
+test "on every screen, the longest names fit a phone" {
   set_time_limit(2m)
   play(() => {
     team = new_team()
-    team.add(:home, "W".repeat(60), 2.0, none)
-    rename(team.rafiq, "R".repeat(100))
+    team.add(:pole, "M".repeat(60), 2.0, none)
+    team.add(:home, "W".repeat(60), 2.0, 1)
+    for member in [team.foreman, team.rafiq] { rename(member, "R".repeat(100)) }
+    team.complete(2)
     team.build(1)
-    tab = team.foreman.open_tab("/jobs/1")
+    tab = team.foreman.open_tab("/")
     tab.resize(390, 800)
-    expect not tab.overflows_horizontally(css("html"))
+    screens = "/ /work /paths /paths?tab=ahead /jobs /jobs/1 /jobs/2 /jobs/1/edit /jobs/new /people"
+    var too_wide = List<Text>()
+    for address in screens.words() {
+      tab.visit(address)
+      if tab.overflows_horizontally(css("html")) { too_wide.push(address) }
+    }
+
+    expect too_wide == []
   })
 }
