@@ -8,6 +8,7 @@
 /* The frames */
 .shell > main.flow { max-width: 86rem }
 @media (min-width: 60rem) { .shell > header { padding-inline: max(2.5rem, 50vw - 40.5rem) } }
+main :is(h1, h2, p) { overflow-wrap: anywhere } /* A name needn't have any spaces. */
 .brand svg { color: var(--lamp) }
 .account-link { color: inherit; text-decoration: none; flex-wrap: nowrap }
 @media (max-width: 60rem) { .account-link > :last-child { display: none } }
@@ -50,7 +51,7 @@ h1 .badge { vertical-align: middle; letter-spacing: normal }
 .list .job-link:hover { text-decoration: underline }
 .steps:not(:has(*)) { display: none }
 .fault { display: block; color: var(--destructive); overflow-wrap: anywhere }
-.note { white-space: pre-line; overflow-wrap: anywhere }
+.note { white-space: pre-line }
 
 .phone-form { max-width: 26rem }
 .phone-form > button { align-self: end }
