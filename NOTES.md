@@ -7,8 +7,13 @@ Each says what the app does until the owner decides otherwise.
 - **Whose work is a job that changed hands?** It's the work of everyone who ever claimed it, so none of them may pass it, even after becoming an inspector.
 - **May the foreman inspect, or an inspector do wiring?** No to both. The foreman may do wiring.
 - **May one house feed another?** No. Only the supply, a pole or a span feeds a job.
-- **Should claiming a house be enough to see its phone number?** It is. So any of the crew can read an open house's number by claiming it and handing it back, though the history shows that they did.
-- **Should the screens be in Bangla?** They're in English. Names and notes can be in any script.
+- **Should claiming a house be enough to see its phone number?** It is. So any of the crew can read an open house's number by claiming it and handing it back, though the history shows that they did. A script can read every open house's in seconds. The alternative is for the foreman to approve each claim first.
+- **Should a foreman be able to make an inspector single-handed?** They can. So a foreman can invite a second address of their own as an inspector, and pass their own wiring. The alternative is to need a second person's approval.
+- **May a house be renamed after it has passed?** Yes, to correct it. So the foreman can give a ready house the name of one that's cut off, and only the history shows it. The alternative is to have it reopened first.
+- **May two people have the same name?** Yes. Their lines in the history then look alike, even if one took the name on purpose. The alternative is that only the foreman changes the name of someone who has been let in.
+- **Should there be a limit on how many steps one person takes?** There's none. The history is kept for good in the server's memory, so one of the crew could fill that with a script, unless they're disabled in time.
+- **Should a path count the unwired houses along it?** No, only one that it ends at. So a pole with twenty unwired houses ranks no higher than a pole with one. The alternative is to count them, along with their hours.
+- **Should the screens be in Bangla?** They're in English. Names and notes can be in any script, but a phone number has to be in the digits 0 to 9.
 
 ## Rules that always hold
 Who may see and do what:
@@ -41,5 +46,7 @@ The work:
 - An estimate is from 0.1 to 999 hours, in tenths.
 - Sending back and reopening need a reason. A job that's sent back returns to whoever finished it, and one that's reopened is free for anyone to claim. It shows the reason until it passes.
 - Anyone can change their own name. A line of the history keeps the name that its maker had then, and adds their new one, as in "Rafiq (now Rafiq Mia)". Lines from the first release have no saved name, and show only the new one.
+- The history comes ten lines at a time, newest first, both for the village and for one job.
 - Whoever finished a job can take that back until it's inspected.
 - Someone who is disabled or given another role keeps the jobs that they hold, until those are handed back.
+- If a job is finished while the foreman is editing it, the form puts back its kind and its feeder, and keeps the rest of the edit.

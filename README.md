@@ -15,7 +15,7 @@ For every mutation, including any that's added later:
 - No account passes a job that it has ever claimed. Nothing stops a foreman from giving one person two accounts.
 - Each step is taken in order, by someone in the right role. Only the foreman changes the list of jobs or a phone number.
 - Reopening a job takes readiness from exactly the homes that it feeds, and changes neither its plan nor any other job.
-- Only a pass or a reopening changes which homes are ready, so no edit to the list can.
+- Only a pass or a reopening changes which homes are ready, so no edit to the list can. A home is known here by its job's number, and the foreman can still change its name.
 - A job's feeder is the supply, or a pole or a span on the list. A job is only ever given a feeder that leads back to the supply. Finished or passed work keeps its feeder and its kind.
 - A job is removed only while it's open and feeds nothing, and its number is never used again.
 - Every change to a job adds one line to the history, and no line is ever changed. The line has its maker and what they were called then, the time, the job's name and what happened, with a reason just when the job was sent back or reopened. No other line is added.
@@ -39,13 +39,13 @@ For every network, in the functions that rank its paths:
 ## What's only tested
 src/routes.tests compares the server with a plain model of NOTES.md, on generated actions. That and the other tests cover:
 - That a valid addition, edit, removal or phone number is accepted and saved as it was given, that those who may see a number do, and that the reason which is saved is the one that was typed.
-- The other statuses and totals, the history as it's listed, My work, each path's title and rate, which jobs and homes the board marks for a path, and the way from the ranking to the rest of the Paths screen.
+- The other statuses and totals, the history as it's listed, with its pages and the names that it shows, My work, each path's title and rate, which jobs and homes the board marks for a path, and the way from the ranking to the rest of the Paths screen.
 - The order of the drawing, and all that the page does with the server's answers.
 - That visitors see nothing, and that only the foreman lets people in and gives out roles.
 - That no mutation's reply gives away a phone number, to the rest of the crew or to someone who once held the job.
 - Edits from screens that are out of date, lost replies, crashes and restarts.
 - People acting at once. The gate runs each of four races about 200 times, with the callers arriving at different moments.
-- A village of 2,000 jobs, whose board took the server 0.04 s. That time grows with the square of the number of jobs.
+- A village of 2,000 jobs, whose board took the server 0.04 s, and whose Paths screen took 0.2 s. Those times grow with the square of the number of jobs.
 
 ## Stet's parts
 The page uses the look, data_table, zoomable, dialog, toasts, tabs, menus, relative_time, avatar and icons. It leaves these:
