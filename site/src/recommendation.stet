@@ -16,7 +16,8 @@ pub fn gain(path: PathRow) -> Text {
 
 // `rows` has every job.
 pub view Recommendation(marked: Marked, rows: List<JobRow>) {
-  // Anyone's work can change the path, so a job keeps its line while a reason is being written there.
+  // Anyone's work can change the path, so a job keeps its line while a reason is being written
+  // there.
   var asking_about: JobId? = none
   live kept = rows.filter(row => row.id == @asking_about and not marked.jobs.has(row))
 

@@ -64,9 +64,7 @@ pub view StepButtons(row: JobRow, on.ask: Bool) {
       <small class="muted">"You worked on this, so another inspector has to pass it."</small>
     }
     if row.steps.has(:send_back) {
-      <button aria-label="Send back {row.name}" on.click={ask(true)}>
-        "Send back"
-      </button>
+      <button aria-label="Send back {row.name}" on.click={ask(true)}>"Send back"</button>
     }
     if @is_sending_back {
       <ReasonDialog
