@@ -127,6 +127,36 @@ pub fn Network.route_to(self, end: Size) -> List<Size> {
   route.reversed()
 }
 
+// Says of each job whether it's on the way from the supply to any of `ends`.
+pub fn Network.jobs_leading_to(self, ends: [Size]) -> List<Bool> {
+  require every end in ends { end < @nodes.size }
+  claim result.size == @nodes.size
+  claim every job, leads in result {
+    leads == any end in ends { @is_on_route(job, end) }
+  }
+
+  var leads = List.filled(@nodes.size, false)
+  for end in ends {
+    for job in @route_to(end) { leads[job] = true }
+  }
+
+  leads
+}
+
+// The place just after a job and all that it feeds. In a village those are next to each other, but
+// since its order is only tested, this checks that they are.
+pub fn Network.branch_end(self, job: Size) -> Size {
+  require job < @nodes.size
+  claim job < result <= @nodes.size
+  claim every other in 0..@nodes.size { @is_on_route(job, other) == (job <= other < result) }
+
+  is_fed = @jobs_fed_by(job)
+  var end = job + 1
+  while end < is_fed.size and is_fed[end] { end += 1 }
+  if is_fed[end..].has(true) { panic("each job is followed by all that it feeds") }
+  end
+}
+
 // The same lines, as they would be once these jobs had passed.
 pub fn Network.with_passed(self, jobs: [Size]) -> Network {
   require every job in jobs { job < @nodes.size }

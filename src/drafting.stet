@@ -1,0 +1,132 @@
+// Chooses the homes for a work order: as many as the crew's hours allow.
+import ./knapsack { Budget, Item }
+import ./network { Network }
+
+// `promised` are homes that have to be in the draft, and `left_out` are jobs that mustn't be.
+pub data Terms { budget: Budget, promised: List<Size>, left_out: List<Size> }
+
+// `jobs` are those from the supply to `homes` that haven't passed, and `effort` is what's left of
+// them, in tenths of an hour.
+pub data Work { homes: List<Size>, jobs: List<Size>, effort: Size }
+
+pub type Outcome =
+  | drafted(Work)
+  | clash(home: Size, job: Size)  // A promised home needs a job that was left out.
+  | over_budget(effort: Size)     // The promised homes alone need this much.
+  | no_home_fits
+
+// ## What a draft has to be
+
+pub spec fn is_unlit(lines: Network, home: Int) -> Bool {
+  lines.nodes.get(home)?.is_home == true and not lines.is_ready(home)
+}
+
+pub spec fn needs(lines: Network, homes: [Size], job: Int) -> Bool {
+  lines.nodes.get(job)?.is_passed == false and any home in homes { lines.is_on_route(job, home) }
+}
+
+spec fn effort_for(lines: Network, homes: [Size]) -> Int {
+  range_list(0, lines.nodes.size).sum(job => effort_at(lines, homes, job))
+}
+
+spec fn effort_at(lines: Network, homes: [Size], job: Int) -> Int {
+  if needs(lines, homes, job) { lines.nodes[job].effort_left } else { 0 }
+}
+
+pub spec fn Work.is_accurate(self, lines: Network) -> Bool {
+  lines.has_each_once(@jobs)
+    and (every job in 0..lines.nodes.size { @jobs.has(job) == needs(lines, @homes, job) })
+    and @effort == @jobs.sum(job => lines.nodes.get(job)?.effort_left else 0)
+}
+
+// Whether these homes are a choice that stays within the hours, the promises and the jobs left out.
+spec fn Terms.allow(self, lines: Network, homes: [Size]) -> Bool {
+  lines.has_each_once(homes)
+    and (every home in homes { is_unlit(lines, home) })
+    and effort_for(lines, homes) <= @budget
+    and (every home in @promised { homes.has(home) or not is_unlit(lines, home) })
+    and every job in @left_out { not needs(lines, homes, job) }
+}
+
+// Whether no other choice has more homes, or as many for fewer hours.
+spec fn Terms.prefer(self, lines: Network, homes: [Size]) -> Bool {
+  every other: [Size] {
+    if @allow(lines, other) {
+      other.size < homes.size
+        or (other.size == homes.size and effort_for(lines, other) >= effort_for(lines, homes))
+    }
+  }
+}
+
+spec fn Terms.clash(self, lines: Network, home: Size, job: Size) -> Bool {
+  @promised.has(home) and is_unlit(lines, home) and @left_out.has(job) and needs(lines, [home], job)
+}
+
+pub spec fn Outcome.is_right(self, lines: Network, terms: Terms) -> Bool {
+  has_clash = any home in terms.promised {
+    any job in terms.left_out { terms.clash(lines, home, job) }
+  }
+
+  match self {
+    :drafted(work) => not work.homes.is_empty()
+      and work.is_accurate(lines)
+      and work.effort <= terms.budget
+      and terms.allow(lines, work.homes)
+      and terms.prefer(lines, work.homes)
+    :clash(home, job) => terms.clash(lines, home, job)
+    :over_budget(effort) => not has_clash
+      and effort > terms.budget
+      and effort == effort_for(lines, terms.promised.filter(home => is_unlit(lines, home)))
+    :no_home_fits => terms.allow(lines, []) and terms.prefer(lines, [])
+  }
+}
+
+// ## Finding it
+
+pub fn work_for(lines: Network, homes: [Size]) -> Work {
+  require every home in homes { home < lines.nodes.size }
+  claim result.homes == homes and result.is_accurate(lines)
+
+  var jobs = List<Size>()
+  for job, leads in lines.jobs_leading_to(homes) {
+    if leads and not lines.nodes[job].is_passed { jobs.push(job) }
+  }
+
+  Work { homes, jobs, effort: jobs.sum(job => lines.nodes[job].effort_left) }
+}
+
+pub fn draft(lines: Network, terms: Terms) -> Outcome {
+  require every home in terms.promised { home < lines.nodes.size }
+  claim result.is_right(lines, terms)
+
+  is_live = lines.live_jobs()
+  promised =
+    work_for(lines, terms.promised.filter(home => lines.nodes[home].is_home and not is_live[home]))
+  if promised.jobs.first_where(job => terms.left_out.has(job)) is some(job) {
+    is_fed = lines.jobs_fed_by(job)
+    return :clash(promised.homes.first_where(home => is_fed[home]) else never, job)
+  }
+
+  if promised.effort > terms.budget { return :over_budget(promised.effort) }
+  homes = best_homes(lines, terms, promised)
+  if homes.is_empty() { :no_home_fits } else { :drafted(work_for(lines, homes)) }
+}
+
+// The promised homes' jobs are paid for first, which makes them free to every other home.
+fn best_homes(lines: Network, terms: Terms, promised: Work) -> List<Size> {
+  (is_live, spare) = (lines.live_jobs(), terms.budget - promised.effort)
+  items = List.filled_by(lines.nodes.size, job => Item {
+    branch_end: lines.branch_end(job),
+    cost: price(lines, terms, promised, job),
+    is_home: lines.nodes[job].is_home and not is_live[job],
+  })
+
+  picks = knapsack.best_picks(items, spare)
+  lines.homes_among(List.filled_by(items.size, job => picks[job] and items[job].is_home))
+}
+
+// A job that's left out costs more than there is to spend.
+fn price(lines: Network, terms: Terms, promised: Work, job: Size) -> Size {
+  if lines.nodes[job].is_passed or promised.jobs.has(job) { return 0 }
+  if terms.left_out.has(job) { terms.budget + 1 } else { lines.nodes[job].effort_left }
+}
