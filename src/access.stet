@@ -28,6 +28,20 @@ pub fn Member.as_planner(self) -> Planner {
   Planner { id: @id }
 }
 
+pub fn Member.may_issue(self) -> Bool { @role is :foreman }
+
+pub check Issuer { pub readonly id: Text }
+
+pub fn Member.as_issuer(self) -> Issuer {
+  claim succeeds == (@role is :foreman)
+
+  if not @may_issue() {
+    fail calls.forbidden("Only the foreman can draft, issue or end a work order.")
+  }
+
+  Issuer { id: @id }
+}
+
 pub fn State.may_remove(self, caller: Member, id: JobId) -> Bool {
   caller.may_plan() and @removal_refusal(id, @saved_job(id)) is none
 }

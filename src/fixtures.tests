@@ -4,6 +4,7 @@ import tasks
 import server/scenarios { Reply, TestClient, wait }
 import ../share/plans { Estimate, JobId, JobName, JobVersion, Kind, Plan }
 import ./account { UserName, signed_in }
+import ./details
 import ./job { Step }
 import ./jobs { JobRow }
 import ./people { invited }
@@ -59,8 +60,40 @@ pub fn team_at_work() -> Team {
   team
 }
 
+//  1 Bazar pole       passed, 3 hours
+//     2 Amena         open, 3 hours, as is 3 Babul
+//     4 Habib         finished by Rafiq, 2 hours
+//     5 School span   open, 4 hours
+//        6 Chandni       open, 1 hour, as are 7 Dulal, 8 Eshita and 9 Faruk
+//    10 Ghat span     open, 5 hours
+//       11 Gita          passed
+//       12 Clinic        open, 4 hours
+pub fn team_awaiting_orders() -> Team {
+  team = new_team()
+  team.add(:pole, "Bazar pole", 3.0, none)
+  for name in ["Amena", "Babul"] { team.add(:home, name, 3.0, 1) }
+  team.add(:home, "Habib", 2.0, 1)
+  team.add(:span, "School span", 4.0, 1)
+  for name in ["Chandni", "Dulal", "Eshita", "Faruk"] { team.add(:home, name, 1.0, 5) }
+  team.add(:span, "Ghat span", 5.0, 1)
+  team.add(:home, "Gita", 2.0, 10)
+  team.add(:home, "Clinic", 4.0, 10)
+  for id in [1, 11] { team.complete(id) }
+  team.build(4)
+  team
+}
+
 pub fn Team.add(self, kind: Kind, name: JobName, hours: Estimate, feeder: JobId?) {
   _ = @foreman.send(Server.planning.add(Plan { kind, name, hours, feeder }))
+}
+
+pub fn Team.replan(self, id: JobId, change: fn(Plan) -> Plan) {
+  plan = @foreman.send(Server.details.of_job(id)).plan
+  _ = @foreman.send(Server.planning.update(id, Edit.of(plan, change(plan))))
+}
+
+pub fn Team.remove(self, id: JobId) {
+  @foreman.send(Server.planning.remove(Seen.of(row_for(@foreman, id).version)))
 }
 
 pub fn Team.build(self, id: JobId) {

@@ -3,12 +3,14 @@
 import calls { CallError }
 import error
 import server/backend { User }
+import ../share/order_terms { OrderTerms }
 import ../share/plans { JobId, Phone }
 import ./activity { EventPage }
 import ./agenda { Agenda }
 import ./board { Board }
 import ./details { Details }
 import ./jobs { JobList, JobRow }
+import ./orders { Answer }
 import ./paths { Outlook }
 import ./planning
 import ./roles
@@ -20,6 +22,7 @@ pub type Query =
   | agenda
   | board(chosen: JobId?)
   | details(id: JobId)
+  | draft(terms: OrderTerms)
   | feeders(id: JobId?)
   | jobs
   | paths
@@ -29,6 +32,7 @@ type Reply =
   | agenda(Agenda)
   | board(Board)
   | details(Details)
+  | draft(Answer)
   | feeders(List<JobRow>)
   | jobs(JobList)
   | paths(Outlook)
@@ -39,6 +43,7 @@ fn reply_to(user: User, db: State, asked: Query) -> Reply {
     :agenda => :agenda(agenda.mine(user, db))
     :board(chosen) => :board(board.overview(user, db, chosen))
     :details(id) => :details(details.of_job(user, db, id))
+    :draft(terms) => :draft(orders.draft(user, db, terms))
     :feeders(id) => :feeders(planning.feeders(user, db, id))
     :jobs => :jobs(jobs.list(user, db))
     :paths => :paths(paths.outlook(user, db))

@@ -8,6 +8,7 @@ import ./agenda
 import ./board
 import ./details
 import ./jobs
+import ./orders
 import ./paths
 import ./people
 import ./phones
@@ -30,6 +31,7 @@ pub fn add(edit router: backend.Router) {
   board.add_routes(edit router)
   details.add_routes(edit router)
   jobs.add_routes(edit router)
+  orders.add_routes(edit router)
   paths.add_routes(edit router)
   people.add_routes(edit router)
   phones.add_routes(edit router)

@@ -119,6 +119,20 @@ pub fn Village.hours_left(self) -> Hours { Hours.units(@lines.nodes.sum(node => 
 
 pub fn Village.ids_at(self, places: [Size]) -> List<JobId> { places.map(place => @ids[place]) }
 
+// In the drawing's order. A number that isn't on the list has no place.
+pub fn Village.places_of(self, ids: [JobId]) -> List<Size> {
+  claim @lines.has_each_once(result)
+  claim every place, id in @ids { result.has(place) == ids.has(id) }
+
+  wanted = Set.of(ids)
+  var places = List<Size>()
+  for place, id in @ids {
+    if wanted.has(id) { places.push(place) }
+  }
+
+  places
+}
+
 pub fn Village.feeder_name(self, place: Size) -> Text {
   if @lines.nodes[place].feeder is some(feeder) { @jobs[feeder].plan.name } else { "Supply" }
 }
