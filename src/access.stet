@@ -58,6 +58,15 @@ pub fn State.job(self, _member: Member, id: JobId) -> Job { @saved_job(id) }
 // For claims in other modules. Code can't call it.
 pub spec fn State.saved_jobs(self) -> SavedJobs { @jobs.contents() }
 
+// The work order and its number, if there is one.
+pub fn State.order(self, _member: Member) -> (Int, Order)? {
+  (@last_order_number, try @orders.get(@last_order_number))
+}
+
+// For claims in other modules.
+pub spec fn State.saved_order(self) -> Order? { @orders.contents().get(@last_order_number) }
+pub spec fn State.order_number(self) -> Int { @last_order_number }
+
 // The newest comes first. With no `job_id`, this is the whole village's.
 pub fn State.history_of(
   self,

@@ -4,6 +4,7 @@ import server/scenarios { TestClient, anonymous }
 import server/two_worlds
 import ../share/plans { JobVersion, Phone, Plan }
 import ./account { joined, signed_in }
+import ./fixtures { new_team, try_to_change_order }
 import ./main { play }
 import ./people { invited }
 import ./phones
@@ -49,11 +50,27 @@ test "someone who is waiting can't tell whether the village has any jobs" with s
   })
 }
 
+test "someone who is waiting can't tell whether there's a work order" with scenarios {
+  set_time_limit(5m)
+  two_worlds.run(play, worlds => {
+    (team, stranger) = (new_team(), invited("mal", :waiting).0)
+    team.add(:home, "Amena", 2.0, none)
+    issuing = team.issuing(2.0)
+    _ = worlds.secretly(
+      owner: team.foreman,
+      outsiders: [stranger, anonymous()],
+      () => team.foreman.post_call(issuing),
+    )
+    try_to_change_job([stranger, anonymous()])
+  })
+}
+
 // two_worlds can't make up these calls by itself.
 fn try_to_change_job(outsiders: [TestClient]) {
   for outsider in outsiders {
     _ = outsider.post_call(Server.phones.set(1, Edit<Phone>.of("", "017")))
     _ = outsider.post_call(Server.planning.remove(Seen.of(JobVersion { id: 1, revision: 1 })))
+    try_to_change_order(outsider)
   }
 }
 

@@ -1,4 +1,5 @@
-// Every change to a job is made here, and adds a line to its history.
+// Every change to a job is made here, and adds a line to its history. The work order is changed
+// here too, and adds none.
 part of state
 
 pub fn State.add_job(edit self, caller: Planner, now: Moment, plan: Plan) -> JobId {
@@ -76,6 +77,15 @@ pub fn State.take_step(
 
   @jobs.put(id, changed)
 }
+
+pub fn State.issue_order(edit self, caller: Issuer, now: Moment, homes: List<JobId>, hours: Hours) {
+  by_name = @names.get(caller.id) else panic("every account is saved with a name")
+  @orders.remove(@last_order_number)
+  @last_order_number += 1
+  @orders.put(@last_order_number, Order { homes, hours, by: caller.id, by_name, at: now })
+}
+
+pub fn State.end_order(edit self, _caller: Issuer) { @orders.remove(@last_order_number) }
 
 // Signs the event with its maker's name, and returns its number.
 fn State.record(edit self, take event: Event) -> Int {

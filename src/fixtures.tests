@@ -2,11 +2,13 @@
 import calls { Edit, ExportCall, Seen }
 import tasks
 import server/scenarios { Reply, TestClient, wait }
+import ../share/order_terms { CrewHours, OrderTerms }
 import ../share/plans { Estimate, JobId, JobName, JobVersion, Kind, Plan }
 import ./account { UserName, signed_in }
 import ./details
 import ./job { Step }
 import ./jobs { JobRow }
+import ./orders { Offer }
 import ./people { invited }
 import ./planning
 import ./work
@@ -94,6 +96,28 @@ pub fn Team.replan(self, id: JobId, change: fn(Plan) -> Plan) {
 
 pub fn Team.remove(self, id: JobId) {
   @foreman.send(Server.planning.remove(Seen.of(row_for(@foreman, id).version)))
+}
+
+// The call that issues the draft as it is now.
+pub fn Team.issuing(self, hours: CrewHours) -> ExportCall<()> {
+  terms = OrderTerms { hours }
+  :drafted(proposal) = @foreman.send(Server.orders.draft(terms)) else panic("there's no draft")
+  Server.orders.issue(terms, Seen.of(proposal.offer))
+}
+
+pub fn Team.issue(self, hours: CrewHours) { @foreman.send(@issuing(hours)) }
+
+pub fn Team.ending(self) -> ExportCall<()> {
+  Server.orders.end(
+    Seen.of(@foreman.send(Server.orders.current()).order?.number else panic("there's no order"))
+  )
+}
+
+// two_worlds can't make up these calls by itself. They fit a village of one house, of 2 hours.
+pub fn try_to_change_order(outsider: TestClient) {
+  offer = Offer { homes: [1], used: 2.0 }
+  _ = outsider.post_call(Server.orders.issue(OrderTerms { hours: 2.0 }, Seen.of(offer)))
+  _ = outsider.post_call(Server.orders.end(Seen.of(1)))
 }
 
 pub fn Team.build(self, id: JobId) {

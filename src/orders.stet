@@ -1,9 +1,13 @@
-// The work order: the foreman drafts one for the crew's hours.
-import server/backend { User }
+// The work order: the foreman drafts one for the crew's hours and issues it, and everyone follows
+// it.
+import calls { Seen }
+import server/backend { Now, User }
 import ../share/order_terms { OrderTerms }
 import ../share/plans { Hours, JobId }
+import ./account
 import ./drafting { Outcome, Terms, Work }
 import ./jobs { JobRow }
+import ./progress { Progress }
 import ./roles
 import ./state { Member, State }
 import ./village { Village }
@@ -11,12 +15,12 @@ import ./village { Village }
 // A draft's or an order's homes and jobs, each in the drawing's order.
 pub data Listing { homes: List<JobRow>, to_build: List<JobRow>, to_inspect: List<JobRow> }
 
-fn listing_of(db: State, caller: Member, whole: Village, work: Work) -> Listing {
+fn listing_of(db: State, caller: Member, whole: Village, homes: [Size], left: [Size]) -> Listing {
   proved require whole.is_of(db.saved_jobs())
 
-  rows = jobs.rows_at(db, caller, whole, work.jobs)
+  rows = jobs.rows_at(db, caller, whole, left)
   Listing {
-    homes: jobs.rows_at(db, caller, whole, work.homes),
+    homes: jobs.rows_at(db, caller, whole, homes),
     to_build: rows.filter(row => row.status != :finished),
     to_inspect: rows.filter(row => row.status is :finished),
   }
@@ -57,11 +61,79 @@ export query draft(user: User, db: State, terms: OrderTerms) -> Answer {
     :drafted(work) => :drafted(Proposal {
       offer: offer_of(whole, work),
       spare: Hours.units(terms.hours.units - work.effort),
-      listing: listing_of(db, caller, whole, work),
+      listing: listing_of(db, caller, whole, work.homes, work.jobs),
     })
     :clash(home, job) =>
       :clash(jobs.row_at(db, caller, whole, home), jobs.row_at(db, caller, whole, job))
     :over_budget(effort) => :needs_hours(Hours.units(effort))
     :no_home_fits => :no_home_fits
   }
+}
+
+const draft_has_changed = "The draft has changed since you saw it, so nothing was issued."
+
+// This drafts again, so an order is always the best for the village as it is when it's issued.
+export mutation issue(user: User, now: Now, edit db: State, terms: OrderTerms, seen: Seen<Offer>) {
+  caller = state.member(user)
+  issuer = caller.as_issuer()
+  whole = Village(db.all_jobs(caller))
+  :drafted(work) = outcome_for(whole, terms) else fail calls.invalid(draft_has_changed)
+  offer = offer_of(whole, work)
+  seen.check_unchanged(offer, message: draft_has_changed)
+  db.issue_order(issuer, now, offer.homes, terms.hours)
+}
+
+// `seen` is the order's number.
+export mutation end(user: User, edit db: State, seen: Seen<Int>) {
+  claim succeeds
+    == (roles.with_rank(user.role) is :foreman
+      and old db.saved_order() is not none
+      and old db.order_number() == seen.value)
+  claim if succeeds { db.saved_order() is none }
+
+  caller = state.member(user)
+  issuer = caller.as_issuer()
+  (number, _) = db.order(caller) else fail calls.invalid("That order has already been ended.")
+  seen.check_unchanged(number, message: "That order has been replaced, so nothing was ended.")
+  db.end_order(issuer)
+}
+
+// `issuer` is what they were called at the time, and `new_name` is what they're called now, if
+// that's different.
+pub data Issued {
+  number: Int,
+  issuer: Text,
+  new_name: Text?,
+  at: Moment,
+  progress: Progress,
+  listing: Listing,
+}
+
+pub data Current { order: Issued?, may_issue: Bool }
+
+export query current(user: User, db: State) -> Current {
+  claim succeeds == (roles.with_rank(user.role) != :waiting)
+
+  caller = state.member(user)
+  (number, order) = db.order(caller)
+    else return Current { order: none, may_issue: caller.may_issue() }
+  whole = Village(db.all_jobs(caller))
+  so_far = progress.of(order, whole)
+  name_now = account.name_of(db, order.by)
+  issued = Issued {
+    number,
+    issuer: order.by_name,
+    new_name: if name_now == order.by_name { none } else { name_now },
+    at: order.at,
+    listing: listing_of(
+      db,
+      caller,
+      whole,
+      whole.places_of(so_far.homes),
+      whole.places_of(so_far.jobs),
+    ),
+    progress: so_far,
+  }
+
+  Current { order: issued, may_issue: caller.may_issue() }
 }

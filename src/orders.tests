@@ -1,8 +1,10 @@
-import server/scenarios
+import server/scenarios { kill, start }
 import ../share/order_terms { CrewHours }
 import ../share/plans { Plan }
-import ./fixtures { Team, act, new_team, team_awaiting_orders }
+import ./fixtures { Lag, Team, act, new_team, race, team_awaiting_orders }
+import ./activity
 import ./main { play }
+import ./people { invited }
 
 with scenarios
 
@@ -103,5 +105,153 @@ test "a promise counts once, and only for a house that's on the list" {
     expect drafted(team, 8.0, promised: [12, 12]) == "9.0 needed"
     team.remove(12)
     expect drafted(team, 8.0, promised: [12, 10], left_out: [12, 10]) == drafted(team, 8.0)
+  })
+}
+
+// The order, as one of the crew is sent it.
+fn standing(team: Team) -> Text {
+  it = team.salma.send(Server.orders.current()).order?.progress else return "no order"
+  left = if it.is_done { "done" } else { "jobs {it.jobs.map(id => "{id}").join(" ")}" }
+  "{it.ready} of {it.homes.size} ready, {left}, {it.hours_left} left of {it.hours_given}"
+}
+
+test "an order lasts through a restart, and counts only its own homes" {
+  play(() => {
+    team = team_awaiting_orders()
+    team.issue(8.0)
+    kill()
+    start([])
+    expect standing(team) == "0 of 5 ready, jobs 4 5 6 7 8 9, 8.0 left of 8.0"
+    for id in [2, 5] { team.build(id) }
+    act(team.nasrin, :pass, 2)
+    expect standing(team) == "0 of 5 ready, jobs 4 5 6 7 8 9, 4.0 left of 8.0"
+
+    // Chandni is wired, but cut off until the School span passes.
+    team.complete(6)
+    act(team.nasrin, :pass, 4)
+    expect standing(team) == "1 of 5 ready, jobs 5 7 8 9, 3.0 left of 8.0"
+  })
+}
+
+test "a job that's reopened on the way to its homes joins an order that was done" {
+  play(() => {
+    team = team_awaiting_orders()
+    team.issue(8.0)
+    act(team.nasrin, :pass, 4)
+    for id in 5..=9 { team.complete(id) }
+    expect standing(team) == "5 of 5 ready, done, 0.0 left of 8.0"
+    act(team.nasrin, :reopen, 1)
+    expect standing(team) == "0 of 5 ready, jobs 1, 3.0 left of 8.0"
+    team.complete(1)
+    expect standing(team) == "5 of 5 ready, done, 0.0 left of 8.0"
+  })
+}
+
+test "an order follows removals, moves and edits" {
+  play(() => {
+    team = team_awaiting_orders()
+    team.issue(8.0)
+    team.remove(9)
+    team.replan(8, plan => Plan { ..plan, feeder: 10 })
+    expect standing(team) == "0 of 4 ready, jobs 4 5 6 7 10 8, 12.0 left of 8.0"
+    expect team.salma.send(Server.orders.current()).order?.progress.homes == [4, 6, 7, 8]
+
+    team.replan(8, plan => Plan { ..plan, kind: :pole })
+    expect standing(team) == "0 of 3 ready, jobs 4 5 6 7, 6.0 left of 8.0"
+    team.replan(8, plan => Plan { ..plan, kind: :home, hours: 2.5 })
+    expect standing(team) == "0 of 4 ready, jobs 4 5 6 7 10 8, 13.5 left of 8.0"
+  })
+}
+
+test "an order whose homes have all gone is done" {
+  play(() => {
+    team = new_team()
+    team.add(:home, "Amena", 2.0, none)
+    team.issue(3.0)
+    team.remove(1)
+    expect standing(team) == "0 of 0 ready, done, 0.0 left of 3.0"
+  })
+}
+
+test "a draft isn't issued once its homes or its hours have changed, or it has gone" {
+  play(() => {
+    team = team_awaiting_orders()
+    (for_8, for_7, for_habib) = (team.issuing(8.0), team.issuing(7.9), team.issuing(0.1))
+    team.replan(6, plan => Plan { ..plan, hours: 0.5 })
+    expect team.foreman.send(for_8) fails e and e.message.contains("draft has changed")
+    team.replan(6, plan => Plan { ..plan, hours: 1.0 })
+    act(team.nasrin, :send_back, 4)
+    for call in [for_8, for_7, for_habib] {
+      expect team.foreman.send(call) fails e and e.message.contains("draft has changed")
+    }
+
+    expect drafted(team, 8.0) == "Chandni Dulal Eshita Faruk: 8.0 used, 0.0 spare"
+    expect standing(team) == "no order"
+  })
+}
+
+test "a draft is still issued after changes that leave its homes and hours alone" {
+  play(() => {
+    team = team_awaiting_orders()
+    issuing = team.issuing(99.0)
+    act(team.salma, :claim_job, 5)
+    team.replan(2, plan => Plan { ..plan, name: "Amina", feeder: 10 })
+    team.foreman.send(issuing)
+    expect standing(team) == "0 of 9 ready, jobs 3 4 5 6 7 8 9 10 2 12, 23.0 left of 99.0"
+  })
+}
+
+test "a late End leaves a newer order alone, even one with the same homes" {
+  play(() => {
+    team = team_awaiting_orders()
+    team.issue(8.0)
+    late = team.ending()
+    team.issue(6.0)
+    expect team.foreman.send(late) fails e and e.message.contains("replaced")
+    expect standing(team) == "0 of 3 ready, jobs 2 3 4, 6.0 left of 6.0"
+    team.foreman.send(team.ending())
+    expect team.foreman.send(late) fails e and e.message.contains("already been ended")
+    expect standing(team) == "no order"
+    team.issue(8.0)
+    expect team.foreman.send(late) fails e and e.message.contains("replaced")
+  })
+}
+
+test "only the foreman drafts, issues or ends an order, and that changes no job and no history" {
+  play(() => {
+    (team, waiting) = (team_awaiting_orders(), invited("mal", :waiting).0)
+    (listed, history) = (Server.jobs.list(), Server.activity.recent(none, none))
+    before = (team.salma.send(listed), team.salma.send(history))
+    team.issue(8.0)
+    for other in [team.salma, team.nasrin, waiting] {
+      expect other.send(Server.orders.draft(OrderTerms { hours: 6.0 })) fails e
+        and e.kind is :forbidden
+      expect other.send(team.issuing(6.0)) fails e and e.kind is :forbidden
+      expect other.send(team.ending()) fails e and e.kind is :forbidden
+    }
+
+    expect waiting.send(Server.orders.current()) fails e and e.kind is :forbidden
+    expect team.nasrin.send(Server.orders.current()).order?.progress.homes == [4, 6, 7, 8, 9]
+    team.foreman.send(team.ending())
+    expect (team.salma.send(listed), team.salma.send(history)) == before
+  })
+}
+
+test "one foreman's End never ends the order that another is issuing" (a: Lag, b: Lag, c: Lag) {
+  set_time_limit(2m)
+  play(() => {
+    (team, second) = (new_team(), invited("karim", :foreman).0)
+    team.add(:home, "Amena", 2.0, none)
+    team.issue(2.0)
+    (ending, issuing) = (team.ending(), team.issuing(3.0))
+    replies = race([a, b, c], i => match i {
+      0 => second.post_call(issuing)
+      1 => second.post_call(ending)
+      else => team.foreman.post_call(ending)
+    })
+
+    expect replies[0].status() == 200 and replies.all(reply => reply.status() < 500)
+    expect replies.count(reply => reply.status() == 200) <= 2
+    expect standing(team) == "0 of 1 ready, jobs 1, 2.0 left of 3.0"
   })
 }

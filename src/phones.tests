@@ -3,7 +3,7 @@ import test_tabs
 import server/scenarios { anonymous }
 import server/two_worlds
 import ./details
-import ./fixtures { act, new_team, row_for, team_at_work }
+import ./fixtures { act, new_team, row_for, team_at_work, try_to_change_order }
 import ./main { play }
 import ./people
 import ./planning
@@ -85,6 +85,7 @@ test "nothing tells the rest of the crew a household's number" {
     seen = Seen.of(team.salma.send(Server.details.of_job(1)).row.version)
     for outsider in [team.salma, anonymous()] {
       _ = outsider.post_call(Server.planning.remove(seen))
+      try_to_change_order(outsider)
     }
   })
 }
@@ -127,5 +128,6 @@ test "nothing tells someone who once held a job the household's number" {
     if ending is :taken_back { act(team.salma, :claim_job, 1) }
     seen = Seen.of(row_for(team.foreman, 1).version)
     _ = team.rafiq.post_call(Server.planning.remove(seen))
+    try_to_change_order(team.rafiq)
   })
 }

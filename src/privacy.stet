@@ -10,7 +10,7 @@ import ./agenda { Agenda }
 import ./board { Board }
 import ./details { Details }
 import ./jobs { JobList, JobRow }
-import ./orders { Answer }
+import ./orders { Answer, Current }
 import ./paths { Outlook }
 import ./planning
 import ./roles
@@ -25,6 +25,7 @@ pub type Query =
   | draft(terms: OrderTerms)
   | feeders(id: JobId?)
   | jobs
+  | order
   | paths
 
 type Reply =
@@ -35,6 +36,7 @@ type Reply =
   | draft(Answer)
   | feeders(List<JobRow>)
   | jobs(JobList)
+  | order(Current)
   | paths(Outlook)
 
 fn reply_to(user: User, db: State, asked: Query) -> Reply {
@@ -46,6 +48,7 @@ fn reply_to(user: User, db: State, asked: Query) -> Reply {
     :draft(terms) => :draft(orders.draft(user, db, terms))
     :feeders(id) => :feeders(planning.feeders(user, db, id))
     :jobs => :jobs(jobs.list(user, db))
+    :order => :order(orders.current(user, db))
     :paths => :paths(paths.outlook(user, db))
   }
 }

@@ -126,6 +126,25 @@ fn gives_reason(event: Event, now: Job?) -> Bool {
   not event.fault.is_blank() and now?.fault == event.fault
 }
 
+fn keeps_order(before: State, after: State) -> Bool {
+  after.last_order_number == before.last_order_number
+    and after.orders.all_changes(before.orders, (_, _, _) => false)
+}
+
+fn keeps_jobs_and_history(before: State, after: State) -> Bool {
+  after.jobs.all_changes(before.jobs, (_, _, _) => false)
+    and after.history.all_changes(before.history, (_, _, _) => false)
+}
+
+// A new order has a new number, so a late End can't take it for the one that it replaced.
+fn replaces_orders_whole(before: State, after: State) -> Bool {
+  (was, now) = (before.last_order_number, after.last_order_number)
+  (now == was or (now > was and not after.orders.has(was)))
+    and after.orders.all_changes(before.orders, (number, _, order) => {
+      order is none or (number == now and now > was)
+    })
+}
+
 fn has_sound_feeders(before: State, after: State) -> Bool {
   after.jobs.all_new_values(
     before.jobs,

@@ -11,7 +11,7 @@ import server/private_rows { Private }
 import server/saved_state
 import server/store
 import ../share/history { Happening }
-import ../share/plans { JobId, Phone, Plan }
+import ../share/plans { Hours, JobId, Phone, Plan }
 import ./job { Event, Job, Stage, Step }
 import ./readiness { SavedJobs, has_passed }
 import ./roles { Role }
@@ -36,6 +36,9 @@ EventIndexes is store.Indexes<Int, Event> {
 // The phone numbers belong to the village, and not to any one account.
 const phone_owner = "village"
 
+// A work order as it was issued. `by_name` is what its issuer was called then.
+pub data Order { homes: List<JobId>, hours: Hours, by: Text, by_name: Text, at: Moment }
+
 pub type State {
   // By user id. Show these to others, and not email addresses.
   pub names: store.Table<Text, UserName> = store.Table(),
@@ -43,6 +46,9 @@ pub type State {
   history: store.Table<Int, Event, store.InMemory, EventIndexes> = store.Table(),  // from 1
   phones: store.Table<JobId, Private<Phone>> = store.Table(),
   last_job_id: JobId = 0,
+  // The village's one order, if it has one, is under the last number that was given out.
+  orders: store.Table<Int, Order> = store.Table(),
+  last_order_number: Int = 0,
 }
 
 pub State is store.Tables
@@ -66,7 +72,8 @@ pub State is saved_state.Stored {
   // Each `proved require` is proved for every mutation, including any that's added later.
   fn rules(before: State, after: State, edit tx: saved_state.Tx) {
     // A new table won't compile until it's listed here, which is the time to give it a rule.
-    State { names, jobs: _, history, phones, last_job_id: _ } = after
+    State { names, jobs: _, history, phones, last_job_id: _, orders: _, last_order_number: _ } =
+      after
     role = roles.with_rank(tx.role)
 
     only_own_name = names.all_changes(before.names, (id, _, _) => id == tx.user_id)
@@ -133,6 +140,24 @@ pub State is saved_state.Stored {
       role is :foreman or phones.all_changes(before.phones, (_, _, _) => false),
     )
     proved require kept_phones
+
+    kept_orders = tx.keeps_rule(
+      "only the foreman issues or ends an order",
+      role is :foreman or keeps_order(before, after),
+    )
+    proved require kept_orders
+
+    kept_apart = tx.keeps_rule(
+      "issuing or ending an order changes no job, and adds no line to the history",
+      keeps_order(before, after) or keeps_jobs_and_history(before, after),
+    )
+    proved require kept_apart
+
+    kept_as_issued = tx.keeps_rule(
+      "an order stays as it was issued, until it's ended or replaced",
+      replaces_orders_whole(before, after),
+    )
+    proved require kept_as_issued
 
     // These two would be slow to test on each change, so they're only proved.
     if not tx.skips_proof {

@@ -280,3 +280,53 @@ test "only the foreman changes a phone number" {
   expect broken_by(:foreman, db => db.phones.put(1, number)) == ""
   expect broken_by(:inspector, db => db.phones.put(1, number)).contains("a phone number")
 }
+
+fn order_for(homes: List<JobId>) -> Order {
+  Order { homes, hours: 8.0, by: "ali", by_name: "Ali", at: Moment.epoch() }
+}
+
+// Replaces the order, with none of the mutations' checks.
+fn State.force_order(edit self, number: Int) {
+  @orders.remove(@last_order_number)
+  @orders.put(number, order_for([3]))
+  @last_order_number = number
+}
+
+fn broken_under_order(role: Role, make_edit: fn(edit State)) -> Text {
+  var before = three_poles(:open)
+  before.force_order(5)
+  broken_after(before, role, make_edit)
+}
+
+test "only the foreman issues or ends an order" {
+  role: Role = each(:waiting, :crew, :inspector, :foreman)
+  broken = if role is :foreman { "" } else { "only the foreman issues or ends an order" }
+  expect broken_under_order(role, db => db.force_order(6)) == broken
+  expect broken_under_order(role, db => db.orders.remove(5)) == broken
+}
+
+test "issuing or ending an order changes no job" {
+  broken = broken_under_order(:foreman, db => {
+    each(db.force_order(6), db.orders.remove(5))
+    db.force(3, none)
+  })
+
+  expect broken.contains("changes no job")
+}
+
+test "an order stays as it was issued, and there's never a second" {
+  broken = broken_under_order(
+    :foreman,
+    db => each(
+      db.orders.put(5, order_for([2])),
+      db.orders.put(6, order_for([2])),
+      db.force_order(4),
+      {
+        db.force_order(6)
+        db.orders.put(5, order_for([3]))
+      },
+    ),
+  )
+
+  expect broken.contains("stays as it was issued")
+}
