@@ -104,3 +104,11 @@ form .remove { margin-inline-end: auto; color: var(--destructive) }
 .lit-bar { display: flex; height: 0.7rem; overflow: hidden; border-radius: 1rem; background: var(--accent) }
 .lit-bar span { background: var(--lamp) }
 .lit-bar span + span { background: #e08a00 }
+
+/* The work order */
+.order-progress { --gap: 0.5rem }
+.order-progress strong { font-size: 1.25rem }
+.order-progress p { color: var(--muted-foreground) }
+.order-lists { --column-width: 17rem; align-items: start }
+.order-lists .job-number { flex: none; min-width: 3.2rem; font-size: 0.85rem }
+.order-lists .number { flex: none }

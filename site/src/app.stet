@@ -10,6 +10,7 @@ import ./board_screen
 import ./edit_screen
 import ./job_screen
 import ./jobs_screen
+import ./order_screen
 import ./paths_screen
 import ./people_screen
 import ./reset_screens

@@ -1,0 +1,47 @@
+// The village's work order.
+import calls
+import locale
+import widgets/dialog
+import ../../src/orders { Issued }
+import ./layout { Shell }
+import ./order_parts { OrderLists, OrderProgress }
+
+view OrderScreen() at "/order" in Shell {
+  live current = await Server.orders.current()
+
+  <title>"Work order"</title>
+  <header>
+    <hgroup><h1>"Work order"</h1><p>"What to build with the hours that the crew has."</p></hgroup>
+  </header>
+  if @current.order is some(order) {
+    <IssuedOrder order={order} may_end={@current.may_issue}/>
+  } else {
+    <p class="alert">"There's no work order at the moment."</p>
+  }
+}
+
+view IssuedOrder(order: Issued, may_end: Bool) {
+  live decision = calls.deciding_on(order.number)
+
+  fn end() {
+    if await dialog.confirm("End this work order?", accept: "End it", is_destructive: true) {
+      await Server.orders.end(@decision.seen)
+    }
+  }
+
+  <div class="card stack issued">
+    <div class="row">
+      <hgroup>
+        <h2>"The current order"</h2>
+        <p>
+          "Issued by {order.issuer} "
+          if order.new_name is some(name) { "(now {name}) " }
+          "on {locale.date_time(order.at)}"
+        </p>
+      </hgroup>
+      if may_end { <button class="end" on.click={await end()}>"End the order"</button> }
+    </div>
+    <OrderProgress so_far={order.progress}/>
+    <OrderLists listing={order.listing}/>
+  </div>
+}
