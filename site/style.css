@@ -110,5 +110,9 @@ form .remove { margin-inline-end: auto; color: var(--destructive) }
 .order-progress strong { font-size: 1.25rem }
 .order-progress p { color: var(--muted-foreground) }
 .order-lists { --column-width: 17rem; align-items: start }
+.order-lists li { align-items: baseline }
 .order-lists .job-number { flex: none; min-width: 3.2rem; font-size: 0.85rem }
 .order-lists .number { flex: none }
+.picker { display: grid; gap: 0.375rem; align-content: start; overflow-wrap: anywhere }
+.picker :is(.chip, [role=option]) { height: auto; white-space: normal }
+.drafting { scroll-margin-top: 4rem }

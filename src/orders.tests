@@ -1,7 +1,8 @@
-import server/scenarios { kill, start }
+import test_tabs { BrowserTab, css }
+import server/scenarios { becomes_true, kill, start }
 import ../share/order_terms { CrewHours }
 import ../share/plans { Plan }
-import ./fixtures { Lag, Team, act, new_team, race, team_awaiting_orders }
+import ./fixtures { Lag, Team, act, new_team, race, rename, team_awaiting_orders }
 import ./activity
 import ./main { play }
 import ./people { invited }
@@ -253,5 +254,135 @@ test "one foreman's End never ends the order that another is issuing" (a: Lag, b
     expect replies[0].status() == 200 and replies.all(reply => reply.status() < 500)
     expect replies.count(reply => reply.status() == 200) <= 2
     expect standing(team) == "0 of 1 ready, jobs 1, 2.0 left of 3.0"
+  })
+}
+
+// ## The foreman's screen
+
+fn draft_for(tab: BrowserTab, hours: Str) {
+  tab.type("Crew's hours", hours)
+  tab.click("Draft")
+}
+
+fn pick(tab: BrowserTab, field: Str, typed: Str) {
+  tab.type(field, typed)
+  tab.click(css("[role=option]"))
+}
+
+fn homes_shown(tab: BrowserTab) -> Text { tab.texts(css(".draft .homes a")).join(" ") }
+
+test "the foreman drafts an order on its screen, and issues it" with test_tabs {
+  play(() => {
+    team = team_awaiting_orders()
+    tab = team.foreman.open_tab("/order")
+    draft_for(tab, "7.9")
+    expect tab.is_visible("4 homes for 7.9 h") and tab.is_visible("7 h used, 0.9 h spare")
+    expect homes_shown(tab) == "Habib Chandni Dulal Eshita"
+    expect tab.texts(css(".to-build .job-number")) == ["No. 5", "No. 6", "No. 7", "No. 8"]
+    expect tab.texts(css(".to-inspect .job-number")) == ["No. 4"]
+    tab.click("Issue this order")
+    expect tab.is_visible("0 of 4 ready") and tab.count(css(".draft")) == 0
+
+    // A draft for other hours than the field's can't be issued.
+    draft_for(tab, "6")
+    tab.type("Crew's hours", "8")
+    expect tab.count(css(".draft")) == 0
+    tab.click("Draft")
+    tab.click("Issue in place of the current order")
+    expect standing(team) == "0 of 5 ready, jobs 4 5 6 7 8 9, 8.0 left of 8.0"
+  })
+}
+
+test "the form refuses hours of 0, 0.25 and 10,000" with test_tabs {
+  play(() => {
+    tab = team_awaiting_orders().foreman.open_tab("/order")
+    for hours in ["0", "0.25", "10000", "10,000"] {
+      draft_for(tab, hours)
+      expect tab.count(css(".field-error")) == 1 and tab.count(css(".draft")) == 0
+    }
+
+    draft_for(tab, "9,999")
+    expect tab.is_visible("23 h used, 9976 h spare")
+  })
+}
+
+test "the draft follows the homes and jobs that are picked, or says why there's none"
+    with test_tabs {
+  play(() => {
+    team = team_awaiting_orders()
+    tab = team.foreman.open_tab("/order")
+    draft_for(tab, "12")
+    pick(tab, "Promised homes", "clin")
+    expect homes_shown(tab) == "Amena Habib Gita Clinic"
+    draft_for(tab, "8")
+    expect tab.texts(css(".draft")) == ["There's no draft. The promised homes need 9 h."]
+    pick(tab, "Jobs to leave out", "10")
+    expect tab.texts(css(".draft")) == [
+      "There's no draft. Clinic (no. 12) is promised, but needs Ghat span (no. 10), which is left out.",
+    ]
+
+    tab.click("Remove: Ghat span (no. 10)")
+    pick(tab, "Jobs to leave out", "Habib")
+    draft_for(tab, "12")
+    tab.click("Issue this order")
+    expect standing(team) == "0 of 3 ready, jobs 2 10 12, 12.0 left of 12.0"
+
+    tab.click("Remove: Clinic (no. 12)")
+    draft_for(tab, "2.9")
+    expect tab.texts(css(".draft")) == ["There's no draft. No home fits in 2.9 h."]
+  })
+}
+
+test "the pickers offer the homes that aren't ready, and the jobs that haven't passed"
+    with test_tabs {
+  play(() => {
+    team = team_awaiting_orders()
+    act(team.nasrin, :pass, 4)
+    tab = team.foreman.open_tab("/order")
+    tab.type("Promised homes", "i")
+    expect tab.texts(css("[role=option]"))
+      == ["Chandni (no. 6)", "Eshita (no. 8)", "Gita (no. 11)", "Clinic (no. 12)"]
+    tab.press("escape")
+    tab.type("Jobs to leave out", "no. 1")
+    expect tab.texts(css("[role=option]")) == ["Ghat span (no. 10)", "Clinic (no. 12)"]
+  })
+}
+
+test "Issue is refused once if the draft has changed, and the new one is shown" with test_tabs {
+  play(() => {
+    team = team_awaiting_orders()
+    tab = team.foreman.open_tab("/order")
+    draft_for(tab, "8")
+    act(team.nasrin, :send_back, 4)
+
+    // The press comes either before the page has heard of the change, or just after.
+    if each(false, true) {
+      expect becomes_true(15s, () => homes_shown(tab) == "Chandni Dulal Eshita Faruk")
+    }
+
+    tab.click("Issue this order")
+    expect tab.has_text(css("body"), "has changed since") and standing(team) == "no order"
+    expect homes_shown(tab) == "Chandni Dulal Eshita Faruk"
+    tab.click("Issue this order")
+    expect standing(team) == "0 of 4 ready, jobs 5 6 7 8 9, 8.0 left of 8.0"
+  })
+}
+
+test "an order and a draft with the longest names fit a phone" with test_tabs {
+  set_time_limit(2m)
+  play(() => {
+    team = new_team()
+    team.add(:pole, "M".repeat(60), 999.0, none)
+    team.add(:home, "W".repeat(60), 998.5, 1)
+    rename(team.foreman, "R".repeat(100))
+    act(team.rafiq, :claim_job, 1)
+    team.issue(9_999.0)
+    tab = team.foreman.open_tab("/order")
+    tab.resize(320, 700)
+    pick(tab, "Promised homes", "W")
+    draft_for(tab, "9999")
+    expect tab.count(css(".draft li")) == 3 and not tab.overflows_horizontally(css("html"))
+    pick(tab, "Jobs to leave out", "M")
+    expect tab.count(css(".draft .alert")) == 1 and not tab.overflows_horizontally(css("html"))
   })
 }

@@ -1,8 +1,9 @@
-// The village's work order.
+// The village's work order, and for the foreman a draft of the next.
 import calls
 import locale
 import widgets/dialog
 import ../../src/orders { Issued }
+import ./draft_form { DraftForm }
 import ./layout { Shell }
 import ./order_parts { OrderLists, OrderProgress }
 
@@ -12,12 +13,16 @@ view OrderScreen() at "/order" in Shell {
   <title>"Work order"</title>
   <header>
     <hgroup><h1>"Work order"</h1><p>"What to build with the hours that the crew has."</p></hgroup>
+    if @current.may_issue and @current.order is not none {
+      <a class="button" href="#drafting">"Draft another"</a>
+    }
   </header>
   if @current.order is some(order) {
     <IssuedOrder order={order} may_end={@current.may_issue}/>
   } else {
     <p class="alert">"There's no work order at the moment."</p>
   }
+  if @current.may_issue { <DraftForm is_replacing={@current.order is not none}/> }
 }
 
 view IssuedOrder(order: Issued, may_end: Bool) {
