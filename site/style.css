@@ -116,3 +116,5 @@ form .remove { margin-inline-end: auto; color: var(--destructive) }
 .picker { display: grid; gap: 0.375rem; align-content: start; overflow-wrap: anywhere }
 .picker :is(.chip, [role=option]) { height: auto; white-space: normal }
 .drafting { scroll-margin-top: 4rem }
+.order-card { --gap: 0.5rem }
+.order-card [aria-pressed=true] { background: var(--lamp); color: #443000 }

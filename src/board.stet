@@ -3,6 +3,7 @@ import server/backend { User }
 import ../share/plans { Hours, JobId }
 import ./jobs { JobRow }
 import ./paths { PathRow }
+import ./progress { Progress }
 import ./ranking
 import ./roles
 import ./state { State }
@@ -26,6 +27,7 @@ pub data Board {
   rows: List<JobRow>,
   best: List<PathRow>,
   marked: Marked?,
+  order: Progress?,
   may_plan: Bool,
 }
 
@@ -76,6 +78,7 @@ export query overview(user: User, db: State, chosen: JobId?) -> Board {
     rows,
     best: listed[..min(listed.size, best_count)],
     marked,
+    order: progress.of_order(db, caller, whole),
     may_plan: caller.may_plan(),
   }
 }

@@ -1,6 +1,6 @@
 import test_tabs { css }
 import server/scenarios { becomes_true }
-import ./fixtures { act, new_team, row_for, team_at_work }
+import ./fixtures { act, new_team, row_for, team_at_work, team_awaiting_orders }
 import ./main { play }
 
 with scenarios, test_tabs
@@ -85,6 +85,44 @@ test "a village that's all lit has nothing to recommend" {
     team.complete(1)
     tab = team.rafiq.open_tab("/")
     expect tab.is_visible("Every home on the list is ready.") and tab.count(css("aside")) == 0
+  })
+}
+
+test "the board shows the order above the recommendation, and marks it in place of the path" {
+  play(() => {
+    team = team_awaiting_orders()
+    team.issue(8.0)
+    act(team.nasrin, :pass, 4)
+    tab = team.salma.open_tab("/")
+    expect tab.texts(css("aside h2")) == ["Work order", "1 home for 3 h", "Best paths"]
+    expect tab.is_visible("1 of 5 ready")
+      and tab.is_visible("5 jobs and 8 h left, of the 8 h given")
+    expect tab.texts(css(".marked .job")) == ["Amena"]
+
+    tab.click("Mark in the drawing")
+    expect tab.texts(css(".marked .job"))
+      == ["Habib", "School span", "Chandni", "Dulal", "Eshita", "Faruk"]
+    expect tab.texts(css("[aria-pressed=true]")) == ["Mark in the drawing"]
+    expect tab.texts(css(".legend .marked")) == ["Work order"]
+    tab.click("Mark Babul")
+    expect tab.texts(css(".marked .job")) == ["Babul"]
+
+    tab.click("Mark in the drawing")
+    team.foreman.send(team.ending())
+    expect becomes_true(15s, () => tab.texts(css(".marked .job")) == ["Babul"])
+    expect tab.count(css(".order-card")) == 0
+  })
+}
+
+test "an order that's done stays on a board that has nothing to recommend" {
+  play(() => {
+    team = new_team()
+    team.add(:home, "Amena", 2.0, none)
+    team.issue(2.0)
+    team.complete(1)
+    tab = team.rafiq.open_tab("/")
+    expect tab.texts(css("aside h2")) == ["Work order"]
+    expect tab.is_visible("1 of 1 ready") and tab.is_visible("Done")
   })
 }
 

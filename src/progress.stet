@@ -3,7 +3,7 @@
 import ../share/plans { Hours, JobId }
 import ./drafting
 import ./readiness { SavedJobs, feeds, has_passed, is_home, is_ready }
-import ./state { Order }
+import ./state { Member, Order, State }
 import ./village { Village }
 
 // `homes` are those that are on the list as houses, and `jobs` are those left. Both are in the
@@ -54,4 +54,10 @@ pub fn of(order: Order, whole: Village) -> Progress {
     hours_left: Hours.units(left.effort),
     hours_given: order.hours,
   }
+}
+
+// Returns none if the village has no order.
+pub fn of_order(db: State, caller: Member, whole: Village) -> Progress? {
+  (_, order) = try db.order(caller)
+  of(order, whole)
 }

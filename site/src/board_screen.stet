@@ -1,13 +1,16 @@
 // The first screen: how far the village has come, what to do next, and the drawing of its lines.
 import ../../share/plans { JobId }
 import ../../src/board { Totals }
+import ../../src/progress { Progress }
 import ./job_parts { in_homes, in_hours }
 import ./layout { Shell }
 import ./network_map { NetworkMap }
+import ./order_parts { OrderProgress }
 import ./recommendation { BestPaths, Recommendation }
 
-view BoardScreen(edit path: JobId? = none) at "/" in Shell {
+view BoardScreen(edit path: JobId? = none, edit order: Bool = false) at "/" in Shell {
   live overview = await Server.board.overview(@path)
+  live marked_order = if @order { @overview.order } else { none }
 
   <title>"Next Homes to Light"</title>
   <h1 class="sr-only">"Board"</h1>
@@ -19,15 +22,34 @@ view BoardScreen(edit path: JobId? = none) at "/" in Shell {
       <p class="alert success">"Every home on the list is ready."</p>
     }
     <div class="board">
-      if @overview.marked is some(marked) {
+      if @overview.order is not none or @overview.marked is not none {
         <aside class="stack">
-          <Recommendation marked={marked} rows={@overview.rows}/>
-          <BestPaths best={@overview.best} marked={marked.path} on.pick={@path = value.end}/>
+          if @overview.order is some(so_far) { <OrderCard so_far={so_far} is_marked={edit @order}/> }
+          if @overview.marked is some(marked) {
+            <Recommendation marked={marked} rows={@overview.rows}/>
+            <BestPaths
+              best={@overview.best}
+              marked={if @marked_order is none { marked.path } else { none }}
+              on.pick={(@path, @order) = (value.end, false)}
+            />
+          }
         </aside>
       }
-      <NetworkMap rows={@overview.rows} marked={@overview.marked}/>
+      <NetworkMap rows={@overview.rows} marked={@overview.marked} order={@marked_order}/>
     </div>
   }
+}
+
+view OrderCard(so_far: Progress, edit is_marked: Bool) {
+  <div class="card stack order-card">
+    <div class="row">
+      <h2><a href="/order">"Work order"</a></h2>
+      <button class="small end" aria-pressed={@is_marked} on.click={@is_marked = not @is_marked}>
+        "Mark in the drawing"
+      </button>
+    </div>
+    <OrderProgress so_far={so_far}/>
+  </div>
 }
 
 view NoJobs(may_plan: Bool) {

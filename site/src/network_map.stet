@@ -5,13 +5,19 @@ import ../../share/plans { JobId }
 import ../../share/status { Status }
 import ../../src/board { Marked }
 import ../../src/jobs { JobRow }
+import ../../src/progress { Progress }
 import ./map_layout { Link, Spot, supply }
 
 // A small village is drawn on a sheet this wide, so that it isn't blown up to fill the screen.
 const least_width = 500
 
-pub view NetworkMap(rows: List<JobRow>, marked: Marked?) {
-  live marked_ids = if marked is some(it) { (it.jobs + it.homes).map(row => row.id) } else { [] }
+// If it's given an order, it marks that in place of the path.
+pub view NetworkMap(rows: List<JobRow>, marked: Marked?, order: Progress?) {
+  live marked_ids = Set.of(match (order, marked) {
+    (some(it), _) => it.jobs + it.homes
+    (none, some(it)) => (it.jobs + it.homes).map(row => row.id)
+    (none, none) => List<JobId>()
+  })
   live sheet =
     map_layout.lay_out(rows.map(row => Link { id: row.id, kind: row.kind, feeder: row.feeder }))
   live width = max(@sheet.width, least_width)
@@ -30,7 +36,7 @@ pub view NetworkMap(rows: List<JobRow>, marked: Marked?) {
   <div class="map dark">
     <div class="row map-bar">
       <h2>"The village's lines"</h2>
-      if marked is some(it) {
+      if order is none and marked is some(it) {
         <button class="small ghost end" on.click={zoom_to(it.path.end)}>"Zoom to the path"</button>
       }
     </div>
@@ -65,7 +71,7 @@ pub view NetworkMap(rows: List<JobRow>, marked: Marked?) {
         </svg>
       </Zoomable>
     </div>
-    <Legend/>
+    <Legend mark={if order is none { "Marked path" } else { "Work order" }}/>
     <p class="caution">"This shows inspections, not voltage. Test any line before you touch it."</p>
   </div>
 }
@@ -117,7 +123,7 @@ view House(status: Status) {
   }
 }
 
-view Legend() {
+view Legend(mark: Str) {
   <ul class="legend" aria-label="Key to the drawing">
     for status in Status.all.reversed() {
       <li class="is-{status.name}">
@@ -133,7 +139,7 @@ view Legend() {
     }
     <li class="marked">
       <svg viewBox="-22 2 44 36" aria-hidden="true"><path class="reach" d="M-10 22 H10"/></svg>
-      "Marked path"
+      {mark}
     </li>
   </ul>
 }

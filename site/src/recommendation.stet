@@ -37,14 +37,14 @@ pub view Recommendation(marked: Marked, rows: List<JobRow>) {
   </div>
 }
 
-pub view BestPaths(best: List<PathRow>, marked: PathRow, on.pick: PathRow) {
+pub view BestPaths(best: List<PathRow>, marked: PathRow?, on.pick: PathRow) {
   <div class="best-paths">
     <div class="row"><h2>"Best paths"</h2><small class="muted end">"homes an hour"</small></div>
     for path in best {
       <button
         class="plain"
         aria-label="Mark {path.title}"
-        aria-pressed={path.end == marked.end}
+        aria-pressed={path.end == marked?.end}
         on.click={on.pick(path)}
       >
         <span class="rank">"{path.rank}"</span>
