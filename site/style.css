@@ -118,3 +118,4 @@ form .remove { margin-inline-end: auto; color: var(--destructive) }
 .drafting { scroll-margin-top: 4rem }
 .order-card { --gap: 0.5rem }
 .order-card [aria-pressed=true] { background: var(--lamp); color: #443000 }
+.badge + .in-order { margin-inline-start: 0.375rem }

@@ -1,17 +1,19 @@
 // What one member has to do, and what they could take on next.
 import server/backend { User }
+import ../share/plans { JobId }
 import ./job { Step }
 import ./jobs { JobRow }
+import ./progress
 import ./ranking
 import ./roles
 import ./state { State }
 import ./village { Village }
 
 // `rank` is that of the best path that the job is on. It's none if the job leads to no home.
-pub data Suggestion { row: JobRow, rank: Int? }
+pub data Suggestion { row: JobRow, rank: Int?, is_in_order: Bool }
 
 // `lights` is how many homes become ready if this job alone passes.
-pub data Inspection { row: JobRow, lights: Int }
+pub data Inspection { row: JobRow, lights: Int, is_in_order: Bool }
 
 pub data Wiring { in_hand: List<JobRow>, finished: List<JobRow>, suggested: List<Suggestion> }
 pub type Agenda = wiring(Wiring) | inspecting(List<Inspection>)
@@ -24,18 +26,19 @@ export query mine(user: User, db: State) -> Agenda {
   caller = state.member(user)
   whole = Village(db.all_jobs(caller))
   rows = jobs.all_rows(db, caller, whole)
-  if caller.inspects() { return :inspecting(inspections(whole, rows)) }
+  order_jobs = Set.of(progress.of_order(db, caller, whole)?.jobs else [])
+  if caller.inspects() { return :inspecting(inspections(whole, rows, order_jobs)) }
 
   :wiring(Wiring {
     in_hand: offering(rows, :finish),
     finished: offering(rows, :resume),
-    suggested: suggestions(whole, rows),
+    suggested: suggestions(whole, rows, order_jobs),
   })
 }
 
 fn offering(rows: [JobRow], step: Step) -> List<JobRow> { rows.filter(row => row.steps.has(step)) }
 
-fn suggestions(whole: Village, rows: [JobRow]) -> List<Suggestion> {
+fn suggestions(whole: Village, rows: [JobRow], order_jobs: Set<JobId>) -> List<Suggestion> {
   var best_ranks = Map<Size, Int>()
   for i, path in ranking.ranked(whole.lines) {
     for place in path.jobs { _ = best_ranks.get_or_insert(place, i + 1) }
@@ -43,16 +46,18 @@ fn suggestions(whole: Village, rows: [JobRow]) -> List<Suggestion> {
 
   var found = List<Suggestion>()
   for place, row in rows {
-    if row.steps.has(:claim_job) { found.push(Suggestion { row, rank: best_ranks.get(place) }) }
+    if not row.steps.has(:claim_job) { continue }
+    found.push(Suggestion { row, rank: best_ranks.get(place), is_in_order: order_jobs.has(row.id) })
   }
 
-  found.sort_by(it => it.rank else Int.max_value())
+  // Ranks start at 1, so the work order's jobs come first, and stay in the drawing's order.
+  found.sort_by(it => if it.is_in_order { 0 } else { it.rank else Int.max_value() })
   found.truncate(suggestion_count)
   found
 }
 
 // Of two that light as many homes, the one that has gone longer without a change comes first.
-fn inspections(whole: Village, rows: [JobRow]) -> List<Inspection> {
+fn inspections(whole: Village, rows: [JobRow], order_jobs: Set<JobId>) -> List<Inspection> {
   ready = whole.lines.ready_homes().size
   var found = List<Inspection>()
   for place, row in rows {
@@ -60,9 +65,10 @@ fn inspections(whole: Village, rows: [JobRow]) -> List<Inspection> {
     found.push(Inspection {
       row,
       lights: whole.lines.with_passed([place]).ready_homes().size - ready,
+      is_in_order: order_jobs.has(row.id),
     })
   }
 
-  found.sort_by(it => (-it.lights, it.row.version.revision))
+  found.sort_by(it => (not it.is_in_order, -it.lights, it.row.version.revision))
   found
 }

@@ -1,6 +1,6 @@
-import test_tabs { css }
-import server/scenarios
-import ./fixtures { new_team, team_at_work }
+import test_tabs { BrowserTab, css }
+import server/scenarios { kill, start }
+import ./fixtures { new_team, team_at_work, team_awaiting_orders }
 import ./main { play }
 
 with scenarios, test_tabs
@@ -36,6 +36,44 @@ test "the inspector is shown first what would make the most homes ready" {
       == ["Passing it makes 3 homes ready", "Passing it makes 1 home ready"]
     tab.click("Pass School span")
     expect tab.texts(css(".queue a")) == ["Habib", "Faruk", "Ghat span"]
+  })
+}
+
+fn labelled(tab: BrowserTab) -> Text { tab.texts(css("li:has(.in-order) .job-link")).join(", ") }
+
+test "the work order's jobs come first for the crew and the inspector, and are labelled" {
+  play(() => {
+    team = team_awaiting_orders()
+    team.issue(8.0)
+    kill()
+    start([])
+    tab = team.salma.open_tab("/work")
+    expect tab.texts(css(".suggested a"))
+      == ["School span", "Chandni", "Dulal", "Eshita", "Faruk", "Amena", "Babul", "Ghat span"]
+    expect labelled(tab) == "School span, Chandni, Dulal, Eshita, Faruk"
+
+    for name in ["Amena", "School span"] {
+      tab.click("Claim {name}")
+      tab.click("Finish {name}")
+    }
+
+    queue = team.nasrin.open_tab("/work")
+    expect queue.texts(css(".queue a")) == ["Habib", "School span", "Amena"]
+    expect labelled(queue) == "Habib, School span"
+    queue.click("Pass Amena")
+    expect team.ready_homes() == ["Amena"]
+  })
+}
+
+test "a long order fills all eight places in the drawing's order, and ending it puts back the list" {
+  play(() => {
+    team = team_awaiting_orders()
+    before = team.salma.send(Server.agenda.mine())
+    team.issue(99.0)
+    expect team.salma.send(Server.agenda.mine()) is :wiring(wiring)
+      and wiring.suggested.map(it => it.row.id) == [2, 3, 5, 6, 7, 8, 9, 10]
+    team.foreman.send(team.ending())
+    expect team.salma.send(Server.agenda.mine()) == before
   })
 }
 

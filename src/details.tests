@@ -120,10 +120,16 @@ test "an inspector is told why they can't pass their own work" {
 
 // Each of these reorders a list that has the Ghat span, or takes away the path that it's on.
 fn work_elsewhere(team: Team) {
-  each(team.build(4), act(team.foreman, :reopen, 1), act(team.foreman, :reopen, 12), {
-    act(team.salma, :finish, 11)
-    act(team.nasrin, :pass, 11)
-  })
+  each(
+    team.build(4),
+    act(team.foreman, :reopen, 1),
+    act(team.foreman, :reopen, 12),
+    team.issue(1.5),
+    {
+      act(team.salma, :finish, 11)
+      act(team.nasrin, :pass, 11)
+    },
+  )
 }
 
 test "on every screen, a reason that's being written outlasts the work on other jobs" {

@@ -39,7 +39,7 @@ view WiringLists(wiring: Wiring) {
     <h2>"Worth claiming next"</h2>
     if wiring.suggested.is_empty() { <p class="muted">"There's nothing to claim."</p> }
     <ul class="list">
-      for it in wiring.suggested key it.row.id { <JobLine row={it.row} remark={worth(it)}/> }
+      for it in wiring.suggested key it.row.id { <JobLine row={it.row} remark={worth(it)} is_in_order={it.is_in_order}/> }
     </ul>
   </section>
   if not wiring.finished.is_empty() {
@@ -67,7 +67,7 @@ view InspectionQueue(queue: List<Inspection>) {
     <ul class="list">
       for it in queue key it.row.id {
         remark = if it.lights > 0 { "Passing it makes {in_homes(it.lights)} ready" } else { "" }
-        <JobLine row={it.row} remark={remark}/>
+        <JobLine row={it.row} remark={remark} is_in_order={it.is_in_order}/>
       }
     </ul>
   </section>
