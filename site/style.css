@@ -13,6 +13,9 @@ main :is(h1, h2, p) { overflow-wrap: anywhere } /* A name needn't have any space
 .account-link { color: inherit; text-decoration: none; flex-wrap: nowrap }
 @media (max-width: 60rem) { .account-link > :last-child { display: none } }
 
+/* On a tablet, the foreman's six links only fit the bar without their icons. */
+@media (48rem < width < 60rem) { .shell > header nav svg { display: none } }
+
 .doorway { display: grid; min-height: 100dvh; grid-template-columns: 1fr 1fr }
 .doorway > header {
   display: grid; place-content: center; justify-items: center; gap: 0.75rem; padding: 2rem;
