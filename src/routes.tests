@@ -2,12 +2,14 @@
 // model shares no code with the server, so that one slip can't change both.
 import calls { CallError, Edit, Seen }
 import server/scenarios { TestClient, kill, start }
+import ../share/order_terms { CrewHours, OrderTerms }
 import ../share/plans { Hours, JobId, JobVersion, Kind, Phone, Plan }
 import ./account { UserName, signed_in }
 import ./activity { EventRow }
 import ./fixtures { step_call }
 import ./job { Step }
 import ./main { play }
+import ./orders { Offer }
 import ./people { invited }
 import ./roles { Role }
 
@@ -30,12 +32,16 @@ data Task {
 // `name` is what its maker was called at the time.
 data Line { by: Person, name: Text, what: Text, id: JobId }
 
+data Ordered { homes: List<JobId>, hours: Hours, by_name: Text }
+
 type Model {
   names: List<Text> = first_names,
   roles: List<Role> = [:foreman, :crew, :crew, :inspector],
   tasks: Map<JobId, Task> = Map(),
   added: Int = 0,
   history: List<Line> = [],
+  order: Ordered? = none,
+  orders_issued: Int = 0,
 }
 
 // From a job back to the supply.
@@ -158,10 +164,45 @@ fn Model.set_phone(edit self, id: JobId) -> Bool {
   task.plan.kind is :home
 }
 
+// ## The work order
+
+// The drawing has each job before those that it feeds, which are in the order of their numbers.
+fn Model.as_drawn(self, ids: [JobId]) -> List<JobId> { ids.sorted_by(id => @route(id).reversed()) }
+
+fn Model.houses(self) -> List<JobId> {
+  @as_drawn(@tasks.keys().filter(id => @tasks.get(id)?.plan.kind is some(:home)))
+}
+
+fn Model.jobs_for(self, homes: [JobId]) -> List<JobId> {
+  @as_drawn(@tasks.keys().filter(job => homes.any(home => @unpassed(home).has(job))))
+}
+
+// This tries every set of homes that fits, and returns no homes if there's no draft. A set with an
+// earlier home is listed first, so it wins a tie.
+fn Model.draft(self, terms: OrderTerms) -> List<JobId> {
+  unlit = @houses().filter(home => not @unpassed(home).is_empty())
+  var choices: List<List<JobId>> = [[]]
+  for home in unlit.reversed() {
+    choices = choices.map(homes => [home] + homes).filter(homes => {
+      jobs = @jobs_for(homes)
+      @tenths_left(jobs) <= terms.hours.units and not jobs.any(job => terms.left_out.has(job))
+    }) + choices
+  }
+
+  choices.retain(homes => terms.promised.all(home => homes.has(home) or not unlit.has(home)))
+  choices.sort_by(homes => (-homes.size, @tenths_left(@jobs_for(homes))))
+  choices.first() else []
+}
+
+fn Model.order_homes(self) -> List<JobId> {
+  @houses().filter(home => @order is some(order) and order.homes.has(home))
+}
+
 // ## Driving both
 
 // Jobs 1 to 5 are there from the start.
 type Number = u8 where 1 <= it <= 7
+type Halves = u8 where 1 <= it <= 18  // of an hour
 type Sketch { kind: Kind, feeder: Number?, is_long: Bool }
 
 // Random steps are mostly refused, so `advance` has everyone try to claim, finish and pass a job.
@@ -174,6 +215,8 @@ type Action =
   | set_phone(id: Number)
   | set_role(of: Person, role: Role)
   | rename(by: Person, like: Person)
+  | issue(by: Person, halves: Halves, promised: Number?, left_out: Number?)
+  | end_order(by: Person, is_late: Bool)
   | restart
 
 fn Sketch.plan(self) -> Plan {
@@ -199,6 +242,28 @@ fn Pair.version(self, id: JobId) -> JobVersion {
 fn Pair.try_step(edit self, by: Person, step: Step, id: JobId) {
   reply = @clients[by].post_call(step_call(step, @version(id)))
   expect is_accepted(reply) == @model.take_step(by, step, id)
+}
+
+fn Pair.try_issue(edit self, by: Person, terms: OrderTerms) {
+  homes = @model.draft(terms)
+  offer = Offer {
+    homes: homes.sorted(),
+    used: Hours.units(@model.tenths_left(@model.jobs_for(homes))),
+  }
+
+  if @clients[0].send(Server.orders.draft(terms)) is :drafted(proposal) {
+    expect proposal.offer == offer and proposal.listing.homes.map(row => row.id) == homes
+  } else {
+    expect homes == []
+  }
+
+  is_allowed = @model.roles[by] is :foreman and not homes.is_empty()
+  expect is_accepted(@clients[by].post_call(Server.orders.issue(terms, Seen.of(offer))))
+    == is_allowed
+  if is_allowed {
+    @model.order = Ordered { homes, hours: terms.hours, by_name: @model.names[by] }
+    @model.orders_issued += 1
+  }
 }
 
 fn Pair.perform(edit self, action: Action) {
@@ -233,6 +298,21 @@ fn Pair.perform(edit self, action: Action) {
       change = Edit<UserName>.of(@model.names[person], first_names[like])
       @model.names[person] = @clients[person].send(Server.account.rename(change))
     }
+    :issue(by, halves, promised, left_out) => {
+      terms = OrderTerms {
+        hours: CrewHours(Hours.units(Int(halves) * 5)),
+        promised: if promised is some(id) { [Int(id)] } else { [] },
+        left_out: if left_out is some(id) { [Int(id)] } else { [] },
+      }
+
+      for person in [by, 0] { @try_issue(person, terms) }
+    }
+    :end_order(by, is_late) => for person in [by, 0] {
+      ending = Server.orders.end(Seen.of(@model.orders_issued - Int(is_late)))
+      is_allowed = @model.roles[person] is :foreman and @model.order is not none and not is_late
+      expect is_accepted(@clients[person].post_call(ending)) == is_allowed
+      if is_allowed { @model.order = none }
+    }
     :restart => {
       kill()
       start([])
@@ -259,6 +339,44 @@ fn Pair.compare_board(self) {
     route = model.route(path.end)
     expect (path.homes, path.hours.units) == (model.gain(route), model.tenths_left(route))
   }
+
+  expect shown.order?.hours_given == model.order?.hours
+  if shown.order is some(order) {
+    (homes, jobs) = (model.order_homes(), model.jobs_for(model.order_homes()))
+    expect (order.homes, order.jobs, order.hours_left.units)
+      == (homes, jobs, model.tenths_left(jobs))
+    expect order.ready == shown.rows.count(row => homes.has(row.id) and row.status is :ready)
+    expect order.is_done == jobs.is_empty()
+  }
+}
+
+fn Pair.compare_order(self, person: Person) {
+  (shown, model) = (@clients[person].send(Server.orders.current()), @model)
+  expect shown.may_issue == (model.roles[person] is :foreman)
+  expect shown.order?.issuer == model.order?.by_name
+  expect shown.order?.progress == @clients[person].send(Server.board.overview(none)).order
+
+  jobs = model.jobs_for(model.order_homes())
+  to_inspect = jobs.filter(id => model.tasks.get(id)?.progress is some(:finished))
+  if shown.order?.listing is some(listing) {
+    expect listing.homes.map(row => row.id) == model.order_homes()
+    expect listing.to_inspect.map(row => row.id) == to_inspect
+    expect listing.to_build.map(row => row.id) == jobs.filter(id => not to_inspect.has(id))
+  }
+
+  match @clients[person].send(Server.agenda.mine()) {
+    :wiring(wiring) => {
+      open = jobs.filter(id => model.tasks.get(id)?.progress is some(:open))
+      for i, it in wiring.suggested {
+        expect it.is_in_order == (i < open.size) and it.row.id == (open.get(i) else it.row.id)
+      }
+
+      expect wiring.suggested.size == min(8, model.tasks.count((_, task) => task.progress is :open))
+    }
+    :inspecting(queue) => for i, it in queue {
+      expect it.is_in_order == (i < to_inspect.size) and it.is_in_order == to_inspect.has(it.row.id)
+    }
+  }
 }
 
 // This reads every page, of one job or of the whole village.
@@ -284,6 +402,7 @@ fn Pair.compare_screens_of(self, person: Person) {
     return
   }
 
+  @compare_order(person)
   @compare_history(person, none)
   for id, task in model.tasks {
     shown = client.send(Server.details.of_job(id))
@@ -317,7 +436,8 @@ test "the server agrees with a plain model of the rules" (actions: Actions) with
       (:pole, none), (:home, 1), (:span, 1), (:home, 3), (:home, 3),
     ]
     for (kind, feeder) in first_jobs { pair.perform(:add(Sketch { kind, feeder, is_long: false })) }
-    for action in [Action.set_phone(4), :advance(1, 0), :advance(5, 0)] + actions {
+    for action in [Action.set_phone(4), :advance(1, 0), :advance(5, 0), :issue(0, 6, none, none)]
+        + actions {
       pair.perform(action)
       pair.compare_board()
     }
