@@ -1,5 +1,5 @@
 #!/usr/bin/env python3
-"""Lists 2,000 jobs through the built server, restarts it, and checks each screen's figures."""
+"""Lists 2,000 jobs through the built server, restarts it, and checks each screen's figures and its drafts."""
 import contextlib
 import http.client
 import json
@@ -76,9 +76,40 @@ def check_screens():
     assert len(timed("details/of_job", id=2000)["route"]) == 81
 
 
+def drafted(hours, promised=(), left_out=()):
+    terms = {"hours": hours, "promised": list(promised), "left_out": list(left_out)}
+    start = time.monotonic()
+    proposal = timed("orders/draft", terms=terms)["drafted"]
+    assert time.monotonic() - start < 1, "a draft should take about a second at most"
+    return terms, proposal["offer"]
+
+
+def figures(draft):
+    _, offer = draft
+    return len(offer["homes"]), float(offer["used"])
+
+
+def check_order():
+    # A span, a pole and its three homes take 10 hours, and ties go to the first line.
+    _, day = drafted(48)
+    assert day["homes"] == [3, 4, 5, 8, 9, 10, 13, 14, 15, 18, 19, 20, 23, 24]
+    assert figures(drafted(2000)) == (600, 2000)
+    assert figures(drafted(162, promised=[2000])) == (1, 162)
+    assert figures(drafted(9999, left_out=range(201, 2001))) == (120, 400)
+
+    terms, offer = drafted(9999)
+    timed("orders/issue", terms=terms, seen=offer)
+    order = timed("orders/current")["order"]["progress"]
+    assert (len(order["homes"]), len(order["jobs"]), float(order["hours_left"])) == (1200, 2000, 4000)
+    assert timed("board/overview", chosen=None)["order"] == order
+    wiring = timed("agenda/mine")["wiring"]
+    assert [it["row"]["id"] for it in wiring["suggested"]] == [1, 2, 3, 4, 5, 6, 7, 8]
+
+
 with tempfile.TemporaryDirectory() as data:
     with server(data, ADMIN_EMAIL=EMAIL, ADMIN_PASSWORD=PASSWORD):
         call("account/sign_in", email=EMAIL, password=PASSWORD)
         list_village()
     with server(data):
         check_screens()
+        check_order()
