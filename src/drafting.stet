@@ -1,5 +1,7 @@
 // Chooses the homes for a work order: as many as the crew's hours allow.
-import ./knapsack { Budget, Item }
+part drafting_lemmas
+
+import ./knapsack { Budget, Item, cost_at, cost_of, homes_at, homes_of, is_joined }
 import ./network { Network }
 
 // `promised` are homes that have to be in the draft, and `left_out` are jobs that mustn't be.
@@ -58,6 +60,13 @@ spec fn Terms.prefer(self, lines: Network, homes: [Size]) -> Bool {
   }
 }
 
+// Whether this is the work for just the promised homes that aren't ready.
+spec fn Terms.promise(self, lines: Network, work: Work) -> Bool {
+  work.is_accurate(lines) and every home: Size {
+    work.homes.has(home) == (@promised.has(home) and is_unlit(lines, home))
+  }
+}
+
 spec fn Terms.clash(self, lines: Network, home: Size, job: Size) -> Bool {
   @promised.has(home) and is_unlit(lines, home) and @left_out.has(job) and needs(lines, [home], job)
 }
@@ -76,7 +85,7 @@ pub spec fn Outcome.is_right(self, lines: Network, terms: Terms) -> Bool {
     :clash(home, job) => terms.clash(lines, home, job)
     :over_budget(effort) => not has_clash
       and effort > terms.budget
-      and effort == effort_for(lines, terms.promised.filter(home => is_unlit(lines, home)))
+      and any work: Work { terms.promise(lines, work) and work.effort == effort }
     :no_home_fits => terms.allow(lines, []) and terms.prefer(lines, [])
   }
 }
@@ -107,22 +116,44 @@ pub fn draft(lines: Network, terms: Terms) -> Outcome {
     return :clash(promised.homes.first_where(home => is_fed[home]) else never, job)
   }
 
+  proof has_true_effort(lines, promised)
   if promised.effort > terms.budget { return :over_budget(promised.effort) }
   homes = best_homes(lines, terms, promised)
-  if homes.is_empty() { :no_home_fits } else { :drafted(work_for(lines, homes)) }
+  if homes.is_empty() { return :no_home_fits }
+  work = work_for(lines, homes)
+  proof has_true_effort(lines, work)
+  :drafted(work)
 }
 
 // The promised homes' jobs are paid for first, which makes them free to every other home.
 fn best_homes(lines: Network, terms: Terms, promised: Work) -> List<Size> {
-  (is_live, spare) = (lines.live_jobs(), terms.budget - promised.effort)
-  items = List.filled_by(lines.nodes.size, job => Item {
+  proved require terms.can_keep(lines, promised)
+  claim terms.allow(lines, result) and terms.prefer(lines, result)
+
+  items = items_for(lines, terms, promised)
+  proof nests(lines, items)
+  picks = knapsack.best_picks(items, terms.budget - promised.effort)
+  homes = lines.homes_among(
+    List.filled_by(
+      items.size,
+      job => (picks[job] and items[job].is_home) or promised.homes.has(job),
+    )
+  )
+
+  proof best_picks_give_best_homes(lines, terms, promised, items, picks, homes)
+  homes
+}
+
+fn items_for(lines: Network, terms: Terms, promised: Work) -> List<Item> {
+  proved require promised.is_accurate(lines)
+  claim has_branches(lines, result) and has_prices(lines, terms, promised, result)
+
+  is_live = lines.live_jobs()
+  List.filled_by(lines.nodes.size, job => Item {
     branch_end: lines.branch_end(job),
     cost: price(lines, terms, promised, job),
     is_home: lines.nodes[job].is_home and not is_live[job],
   })
-
-  picks = knapsack.best_picks(items, spare)
-  lines.homes_among(List.filled_by(items.size, job => picks[job] and items[job].is_home))
 }
 
 // A job that's left out costs more than there is to spend.

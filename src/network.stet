@@ -204,3 +204,29 @@ pub proof fn same_routes(a: Network, b: Network, end: Size) {
 
   if a.nodes.get(end)?.feeder is some(feeder) { same_routes(a, b, feeder) }
 }
+
+pub proof fn routes_join(lines: Network, job: Int, via: Int, end: Size) {
+  claim if lines.is_on_route(job, via) and lines.is_on_route(via, end) { lines.is_on_route(job, end) }
+  decreases end
+
+  if lines.nodes.get(end)?.feeder is some(feeder) { routes_join(lines, job, via, feeder) }
+}
+
+// A sum over some of the places is a sum over all of them, with 0 for the others.
+pub proof fn sums_alike(places: [Size], size: Size, amount: fn(Size) -> Int, padded: fn(Int) -> Int) {
+  require every i, place in places {
+    place < size and every j in 0..i { places[j] < place }
+  }
+
+  require every place in 0..size {
+    padded(place) == if places.has(place) { amount(place) } else { 0 }
+  }
+
+  claim places.sum(amount) == range_list(0, size).sum(padded)
+  decreases size
+
+  if size > 0 {
+    rest = if places.last() == size - 1 { places[..places.size - 1] } else { places }
+    sums_alike(rest, size - 1, amount, padded)
+  }
+}

@@ -100,32 +100,13 @@ proof fn has_true_totals(lines: Network, path: Path) {
   claim path.homes.size == homes_gained(lines, path.end)
   claim path.effort == effort_to(lines, path.end)
 
-  sums_alike(path.homes, lines.nodes.size, _ => 1, home => Int(gains(lines, path.end, home)))
-  sums_alike(
+  network.sums_alike(path.homes, lines.nodes.size, _ => 1, home => Int(gains(lines, path.end, home)))
+  network.sums_alike(
     path.jobs,
     lines.nodes.size,
     job => lines.nodes.get(job)?.effort_left else 0,
     job => effort_on_route(lines, path.end, job),
   )
-}
-
-// A sum over some of the places is a sum over all of them, with 0 for the others.
-proof fn sums_alike(places: [Size], size: Size, amount: fn(Size) -> Int, padded: fn(Int) -> Int) {
-  require every i, place in places {
-    place < size and every j in 0..i { places[j] < place }
-  }
-
-  require every place in 0..size {
-    padded(place) == if places.has(place) { amount(place) } else { 0 }
-  }
-
-  claim places.sum(amount) == range_list(0, size).sum(padded)
-  decreases size
-
-  if size > 0 {
-    rest = if places.last() == size - 1 { places[..places.size - 1] } else { places }
-    sums_alike(rest, size - 1, amount, padded)
-  }
 }
 
 proof fn lights_its_homes(before: Network, path: Path, after: Network) {
