@@ -24,7 +24,9 @@ view BoardScreen(edit path: JobId? = none, edit order: Bool = false) at "/" in S
     <div class="board">
       if @overview.order is not none or @overview.marked is not none {
         <aside class="stack">
-          if @overview.order is some(so_far) { <OrderCard so_far={so_far} is_marked={edit @order}/> }
+          if @overview.order is some(so_far) {
+            <OrderCard so_far={so_far} is_marked={edit @order}/>
+          }
           if @overview.marked is some(marked) {
             <Recommendation marked={marked} rows={@overview.rows}/>
             <BestPaths

@@ -87,7 +87,7 @@ view JobPicker(
       id={id}
       placeholder="Name or number"
       no_options="Nothing matches."
-      chosen={@chosen.filter_map(job => rows.first_where(row => row.id == job).map(option_for))}
+      chosen={@chosen.flat_map(job => rows.filter(row => row.id == job).map(option_for))}
       options={@found[..min(@found.size, most_offered)].map(option_for)}
       on.search={@search = value}
       on.change={@chosen = value.filter_map(option => option.value.to_int())}
@@ -101,8 +101,12 @@ view Drafted(terms: OrderTerms, is_replacing: Bool, on.issue) {
   <div class="stack draft" aria-busy={@answer is none}>
     match @answer {
       none => <p class="muted">"Drafting…"</p>
-      some(:drafted(proposal)) =>
-        <Proposed terms={terms} proposal={proposal} is_replacing={is_replacing} on.issue={on.issue()}/>
+      some(:drafted(proposal)) => <Proposed
+        terms={terms}
+        proposal={proposal}
+        is_replacing={is_replacing}
+        on.issue={on.issue()}
+      />
       some(:clash(home, job)) => <NoDraft>
         "{named(home)} is promised, but needs {named(job)}, which is left out."
       </NoDraft>
@@ -112,7 +116,9 @@ view Drafted(terms: OrderTerms, is_replacing: Bool, on.issue) {
   </div>
 }
 
-view NoDraft(children: view()) { <p class="alert warning" role="status">"There's no draft. " children()</p> }
+view NoDraft(children: view()) {
+  <p class="alert warning" role="status">"There's no draft. " children()</p>
+}
 
 view Proposed(terms: OrderTerms, proposal: Proposal, is_replacing: Bool, on.issue) {
   live decision = calls.deciding_on(proposal.offer)

@@ -47,7 +47,9 @@ pub view Shell(children: view()) in Layout {
       <nav>
         <a href="/" aria-current={current("")}><Icon name={icons.utility_pole}/>"Board"</a>
         <a href="/work" aria-current={current("work")}><Icon name={icons.hard_hat}/>"My work"</a>
-        <a href="/order" aria-current={current("order")}><Icon name={icons.clipboard_list}/>"Order"</a>
+        <a href="/order" aria-current={current("order")}>
+          <Icon name={icons.clipboard_list}/>"Order"
+        </a>
         <a href="/paths" aria-current={current("paths")}><Icon name={icons.route}/>"Paths"</a>
         <a href="/jobs" aria-current={current("jobs")}><Icon name={icons.list}/>"Jobs"</a>
         if @me.role is :foreman {

@@ -18,6 +18,7 @@ pub view NetworkMap(rows: List<JobRow>, marked: Marked?, order: Progress?) {
     (none, some(it)) => (it.jobs + it.homes).map(row => row.id)
     (none, none) => List<JobId>()
   })
+
   live sheet =
     map_layout.lay_out(rows.map(row => Link { id: row.id, kind: row.kind, feeder: row.feeder }))
   live width = max(@sheet.width, least_width)

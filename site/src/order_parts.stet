@@ -4,8 +4,6 @@ import ../../src/orders { Listing }
 import ../../src/progress { Progress }
 import ./job_parts { StatusBadge, in_hours }
 
-
-
 fn work_left(so_far: Progress) -> Text {
   jobs = so_far.jobs.size.with_noun("job", "jobs")
   "{jobs} and {in_hours(so_far.hours_left)} left, of the {in_hours(so_far.hours_given)} given"
@@ -17,10 +15,14 @@ pub view OrderProgress(so_far: Progress) {
     <div class="row">
       <strong>"{so_far.ready} of {so_far.homes.size} ready"</strong>
       if so_far.is_done { <span class="badge lit">"Done"</span> }
-      if so_far.hours_left > so_far.hours_given { <span class="badge warning">"Over its hours"</span> }
+      if so_far.hours_left > so_far.hours_given {
+        <span class="badge warning">"Over its hours"</span>
+      }
     </div>
     <div class="lit-bar" aria-hidden="true">
-      if so_far.ready > 0 { <span style.width="{so_far.ready * 100 / so_far.homes.size}%"></span> }
+      if so_far.ready > 0 {
+        <span style.width="{so_far.ready * 100 / so_far.homes.size}%"></span>
+      }
     </div>
     <p>{work_left(so_far)}</p>
   </div>

@@ -44,7 +44,9 @@ view IssuedOrder(order: Issued, may_end: Bool) {
           "on {locale.date_time(order.at)}"
         </p>
       </hgroup>
-      if may_end { <button class="end" on.click={await end()}>"End the order"</button> }
+      if may_end {
+        <button class="end" on.click={await end()}>"End the order"</button>
+      }
     </div>
     <OrderProgress so_far={order.progress}/>
     <OrderLists listing={order.listing}/>

@@ -39,7 +39,9 @@ view WiringLists(wiring: Wiring) {
     <h2>"Worth claiming next"</h2>
     if wiring.suggested.is_empty() { <p class="muted">"There's nothing to claim."</p> }
     <ul class="list">
-      for it in wiring.suggested key it.row.id { <JobLine row={it.row} remark={worth(it)} is_in_order={it.is_in_order}/> }
+      for it in wiring.suggested key it.row.id {
+        <JobLine row={it.row} remark={worth(it)} is_in_order={it.is_in_order}/>
+      }
     </ul>
   </section>
   if not wiring.finished.is_empty() {
