@@ -43,6 +43,9 @@ export query overview(user: User, db: State, chosen: JobId?) -> Board {
       and result.totals.cut_off == result.rows.count(row => row.status is :cut_off)
   }
 
+  // Its marks and the order's count go by the same rule, so they agree on which homes are ready.
+  claim if succeeds { progress.is_current(result.order, db) }
+
   // It recommends a path until every home is ready, and no other path beats that one.
   claim if succeeds {
     result.best.is_empty() == every row in result.rows {

@@ -90,6 +90,64 @@ pub spec fn Outcome.is_right(self, lines: Network, terms: Terms) -> Bool {
   }
 }
 
+// The harm would be a day's work that lights fewer homes than it could. So this leaves drafts
+// aside, and lets the crew do any jobs at all. `after` is the village once those have passed.
+pub proof fn no_other_work_lights_more(lines: Network, terms: Terms, work: Work, after: Network) {
+  spec places = range_list(0, lines.nodes.size)
+
+  require Outcome.drafted(work).is_right(lines, terms) and network.has_same_lines(lines, after)
+  require places.sum(job => effort_spent(lines, after, job)) <= terms.budget
+  require every job in terms.left_out { not is_newly_passed(lines, after, job) }
+  require every home in terms.promised { after.is_ready(home) or not is_unlit(lines, home) }
+
+  claim places.count(home => is_unlit(lines, home) and after.is_ready(home)) <= work.homes.size
+
+  lit = newly_lit(lines, after, lines.nodes.size)
+  prove every home in lit {
+    every job: Int { lines.is_on_route(job, home) == after.is_on_route(job, home) }
+  } by {
+    network.same_routes(lines, after, home)
+  }
+
+  sum_le(places, job => effort_at(lines, lit, job), job => effort_spent(lines, after, job))
+  prove terms.allow(lines, lit)
+}
+
+// And the draft's own jobs do light its homes.
+pub proof fn its_jobs_light_its_homes(lines: Network, terms: Terms, work: Work, after: Network) {
+  require Outcome.drafted(work).is_right(lines, terms) and network.has_same_lines(lines, after)
+  require every job, node in after.nodes {
+    node.is_passed == (lines.nodes[job].is_passed or work.jobs.has(job))
+  }
+
+  claim every home in work.homes { after.is_ready(home) and not lines.is_ready(home) } by {
+    network.same_routes(lines, after, home)
+  }
+}
+
+spec fn newly_lit(lines: Network, after: Network, below: Size) -> [Size] {
+  claim result.size
+    == range_list(0, below).count(home => is_unlit(lines, home) and after.is_ready(home))
+  claim every home: Size {
+    result.has(home) == (home < below and is_unlit(lines, home) and after.is_ready(home))
+  }
+
+  claim lines.has_each_once(result)
+  decreases below
+
+  if below == 0 { return [] }
+  (home, earlier) = (below - 1, newly_lit(lines, after, below - 1))
+  if is_unlit(lines, home) and after.is_ready(home) { earlier + [Size(home)] } else { earlier }
+}
+
+spec fn is_newly_passed(lines: Network, after: Network, job: Int) -> Bool {
+  lines.nodes.get(job)?.is_passed == false and after.nodes.get(job)?.is_passed == true
+}
+
+spec fn effort_spent(lines: Network, after: Network, job: Int) -> Int {
+  if is_newly_passed(lines, after, job) { lines.nodes[job].effort_left } else { 0 }
+}
+
 // ## Finding it
 
 pub fn work_for(lines: Network, homes: [Size]) -> Work {

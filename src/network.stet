@@ -206,14 +206,22 @@ pub proof fn same_routes(a: Network, b: Network, end: Size) {
 }
 
 pub proof fn routes_join(lines: Network, job: Int, via: Int, end: Size) {
-  claim if lines.is_on_route(job, via) and lines.is_on_route(via, end) { lines.is_on_route(job, end) }
+  claim if lines.is_on_route(job, via) and lines.is_on_route(via, end) {
+    lines.is_on_route(job, end)
+  }
+
   decreases end
 
   if lines.nodes.get(end)?.feeder is some(feeder) { routes_join(lines, job, via, feeder) }
 }
 
 // A sum over some of the places is a sum over all of them, with 0 for the others.
-pub proof fn sums_alike(places: [Size], size: Size, amount: fn(Size) -> Int, padded: fn(Int) -> Int) {
+pub proof fn sums_alike(
+  places: [Size],
+  size: Size,
+  amount: fn(Size) -> Int,
+  padded: fn(Int) -> Int,
+) {
   require every i, place in places {
     place < size and every j in 0..i { places[j] < place }
   }

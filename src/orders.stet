@@ -42,8 +42,54 @@ pub type Answer =
   | needs_hours(Hours)                // The promised homes alone need this many.
   | no_home_fits
 
+// Whether these are the foreman's terms, with places in the network for the jobs' numbers.
+spec fn are_asked(terms: Terms, asked: OrderTerms, whole: Village) -> Bool {
+  terms.budget == asked.hours.units and every place: Size {
+    id = whole.ids.get(place)
+    terms.promised.has(place) == (id is some(job) and asked.promised.has(job))
+      and terms.left_out.has(place) == (id is some(job) and asked.left_out.has(job))
+  }
+}
+
+spec fn is_outcome(outcome: Outcome, whole: Village, asked: OrderTerms) -> Bool {
+  any terms: Terms {
+    are_asked(terms, asked, whole) and outcome.is_right(whole.lines, terms)
+  }
+}
+
+spec fn Offer.shows(self, whole: Village, work: Work) -> Bool {
+  is_permutation(@homes, work.homes.map(place => whole.ids.get(place) else 0))
+    and @used.units == work.effort
+}
+
+// Whether this has the homes and the hours of a draft that none beats, among the jobs that are
+// saved.
+spec fn Offer.is_best(self, db: State, asked: OrderTerms) -> Bool {
+  any whole: Village, work: Work {
+    whole.is_of(db.saved_jobs())
+      and is_outcome(:drafted(work), whole, asked)
+      and @shows(whole, work)
+  }
+}
+
+spec fn Answer.is_right(self, db: State, asked: OrderTerms) -> Bool {
+  any whole: Village, outcome: Outcome {
+    whole.is_of(db.saved_jobs()) and is_outcome(outcome, whole, asked) and match (self, outcome) {
+      (:drafted(proposal), :drafted(work)) => proposal.offer.shows(whole, work)
+        and proposal.spare.units == asked.hours.units - work.effort
+      (:clash(home, job), :clash(home_place, job_place)) =>
+        whole.ids.get(home_place) == home.id and whole.ids.get(job_place) == job.id
+      (:needs_hours(needed), :over_budget(effort)) => needed.units == effort
+      (:no_home_fits, :no_home_fits) => true
+      else => false
+    }
+  }
+}
+
 // A number that's no longer on the list is ignored.
 fn outcome_for(whole: Village, asked: OrderTerms) -> Outcome {
+  claim is_outcome(result, whole, asked)
+
   drafting.draft(whole.lines, Terms {
     budget: asked.hours.units,
     promised: whole.places_of(asked.promised),
@@ -53,6 +99,7 @@ fn outcome_for(whole: Village, asked: OrderTerms) -> Outcome {
 
 export query draft(user: User, db: State, terms: OrderTerms) -> Answer {
   claim succeeds == (roles.with_rank(user.role) is :foreman)
+  claim if succeeds { result.is_right(db, terms) }
 
   caller = state.member(user)
   _ = caller.as_issuer()
@@ -74,6 +121,13 @@ const draft_has_changed = "The draft has changed since you saw it, so nothing wa
 
 // This drafts again, so an order is always the best for the village as it is when it's issued.
 export mutation issue(user: User, now: Now, edit db: State, terms: OrderTerms, seen: Seen<Offer>) {
+  claim if succeeds {
+    seen.value.is_best(old db, terms)
+      and db.saved_order() is some(order)
+      and (order.homes, order.hours, order.by, order.at)
+        == (seen.value.homes, terms.hours, user.id, now)
+  }
+
   caller = state.member(user)
   issuer = caller.as_issuer()
   whole = Village(db.all_jobs(caller))
@@ -113,12 +167,13 @@ pub data Current { order: Issued?, may_issue: Bool }
 
 export query current(user: User, db: State) -> Current {
   claim succeeds == (roles.with_rank(user.role) != :waiting)
+  claim if succeeds { progress.is_current(result.order?.progress, db) }
 
   caller = state.member(user)
   (number, order) = db.order(caller)
     else return Current { order: none, may_issue: caller.may_issue() }
   whole = Village(db.all_jobs(caller))
-  so_far = progress.of(order, whole)
+  so_far = progress.of_order(db, caller, whole) else never
   name_now = account.name_of(db, order.by)
   issued = Issued {
     number,

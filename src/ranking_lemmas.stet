@@ -100,7 +100,12 @@ proof fn has_true_totals(lines: Network, path: Path) {
   claim path.homes.size == homes_gained(lines, path.end)
   claim path.effort == effort_to(lines, path.end)
 
-  network.sums_alike(path.homes, lines.nodes.size, _ => 1, home => Int(gains(lines, path.end, home)))
+  network.sums_alike(
+    path.homes,
+    lines.nodes.size,
+    _ => 1,
+    home => Int(gains(lines, path.end, home)),
+  )
   network.sums_alike(
     path.jobs,
     lines.nodes.size,
