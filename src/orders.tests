@@ -322,8 +322,10 @@ test "the draft follows the homes and jobs that are picked, or says why there's 
     ]
 
     tab.click("Remove: Ghat span (no. 10)")
-    pick(tab, "Jobs to leave out", "Habib")
+
+    // The foreman's own pick changes the draft, and that mustn't stop Issue.
     draft_for(tab, "12")
+    pick(tab, "Jobs to leave out", "Habib")
     tab.click("Issue this order")
     expect standing(team) == "0 of 3 ready, jobs 2 10 12, 12.0 left of 12.0"
 
