@@ -55,7 +55,7 @@ The work order:
 - The screens are in English. Names and notes can be in any script, but a phone number has to be in the digits 0 to 9.
 
 A draft:
-- The foreman gives the crew's hours, from 0.1 to 9,999 in tenths, and may pick promised homes and jobs to leave out. A promise to a home that's ready is ignored, and so is the leaving out of a job that has passed.
+- The foreman gives the crew's hours, from 0.1 to 9,999 in tenths, and may pick promised homes and jobs to leave out. A promise to a home that's ready is ignored, and so is the leaving out of a job that has passed. Each picker lists the first 50 that match what has been typed.
 - A draft is a set of homes that aren't ready. Its jobs are those from the supply to these homes that haven't passed, and its hours are what's left of those jobs, each counted once.
 - It has as many homes as the hours allow, with every promised home and no job that was left out. A tie goes to fewer hours, and then to the draft with the first home in the drawing that only one of them has.
 - It shows its homes, the hours used and spare, and its jobs with their numbers, in the drawing's order, divided into those to build and those to inspect.

@@ -1,12 +1,12 @@
 # Next Homes to Light
 
-A work board for a village wiring crew. The foreman lists poles, cable spans and house wiring, each with its hours and the job that feeds it. The crew claim and finish jobs, and an inspector passes them or sends them back. The board draws the lines from the supply, marks the homes that are wired but cut off, and recommends the path that lights the most homes for each hour of work left.
+A work board for a village wiring crew. The foreman lists poles, cable spans and house wiring, each with its hours and the job that feeds it. The crew claim and finish jobs, and an inspector passes them or sends them back. The board draws the lines from the supply, marks the homes that are wired but cut off, and recommends the path that lights the most homes for each hour of work left. The foreman can also give the crew a work order, for the most homes that their hours can light.
 
     ADMIN_EMAIL=you@example.com ADMIN_PASSWORD=… stet run --watch
 
 Open http://127.0.0.1:8081, and sign in with those as the foreman. Others join, or are invited, and the foreman gives them their roles under People. `stet run` prints the mail that it would send. It and the tests need Node 22.15 or later, and the tests also use Chromium and Python 3.
 
-NOTES.md has the rules and the open questions. Start reading at src/state.stet for the data and its rules, src/access.stet for who may do what, src/readiness.stet for what makes a home ready, and src/network.stet and src/ranking.stet for the sums. The screens are in site/src/.
+NOTES.md has the rules and the open questions. Start reading at src/state.stet for the data and its rules, src/access.stet for who may do what, src/readiness.stet for what makes a home ready, src/network.stet and src/ranking.stet for the sums, and src/drafting.stet and src/progress.stet for the work order. The screens are in site/src/.
 
 ## What's proved
 The proofs are about the server, and about calls that return. They take the word of Stet's store and sign-in code.
@@ -19,11 +19,15 @@ For every mutation, including any that's added later:
 - A job's feeder is the supply, or a pole or a span on the list. A job is only ever given a feeder that leads back to the supply. Finished or passed work keeps its feeder and its kind.
 - A job is removed only while it's open and feeds nothing, and its number is never used again.
 - Every change to a job adds one line to the history, and no line is ever changed. The line has its maker and what they were called then, the time, the job's name and what happened, with a reason just when the job was sent back or reopened. No other line is added.
+- Only the foreman issues or ends a work order, and that changes no job and adds no line to the history. What was issued is never edited, and a new order replaces it under a new number.
 
 For the mutations and queries that there are today:
 - Each of the seven steps is accepted exactly when that person may take it and saw the job as it is now, and it leaves that job at the right stage. Reopen takes readiness from just the homes of the job that was asked for.
 - For the board's drawing, the table of jobs and a job's screen, a home is sent as Ready exactly when its own wiring and every saved job back to the supply have passed, and as Cut off exactly when its own has and one of the others hasn't. The board and the table have every job once, and the board's counts of ready and cut-off homes agree with its marks. A job's screen lists just the homes that it feeds.
 - The board recommends a path until every home is ready. Its hours and its number of homes are right, and no path from the supply, listed or not, gains more homes for each hour.
+- Only the foreman gets a draft. It stays within its hours, has every promised home that isn't ready, and needs no job that was left out. No other such choice has more homes, or as many for fewer hours. Its hours used and spare are right. When there's no draft, the reason that's given is true, and so are the home and job that it names or the hours that it asks for.
+- An order is issued only if the homes and hours that the foreman saw are still those of such a draft. It's saved with those homes, the hours given, the issuer's account and the time. End is accepted exactly when the foreman names the current order.
+- On the board and on its own screen, an order counts just those of its homes that are on the list as houses. It counts one as ready by the same rule as the board's marks, and is done exactly when they all are. Its jobs are just those from the supply to its homes that haven't passed, and its hours are what's left of them.
 - Every query about the village refuses someone who is waiting.
 - Setting, changing or clearing a household's phone number makes no difference to what any query about the village tells someone who may not see it, even in a refusal. src/privacy.stet lists those queries, and a new one has to be added there. One function alone can read a number, and it gives that only to the foreman, an inspector or the job's holder.
 
@@ -31,8 +35,12 @@ For every network, in the functions that rank its paths:
 - A path is listed just if its last job gains a home, and only once. Each has the right jobs, hours and homes. They're in order of homes for each hour, with ties as NOTES.md has them.
 - "Looking ahead" takes the best path each time, counts no job or home twice, and stops early only once every home is lit.
 
+For every network, in the function that drafts an order:
+- Passing a draft's jobs makes all of its homes ready. No other jobs at all, within the same hours, promises and jobs left out, would make more homes ready.
+
 ## What's checked as it runs
 - That the walk which orders the jobs gives each a place, once and after its feeder. If it didn't, the query would fail, and show no wrong mark.
+- That in the drawing's order each job is followed by all that it feeds, which a draft relies on. If it weren't, drafting would fail, and give no wrong draft.
 - That only the foreman sets someone else's name.
 - The rules about feeders, on rows that another release saved. The other rules are about changes, and say nothing of such rows.
 
@@ -40,16 +48,19 @@ For every network, in the functions that rank its paths:
 src/routes.tests compares the server with a plain model of NOTES.md, on generated actions. That and the other tests cover:
 - That a valid addition, edit, removal or phone number is accepted and saved as it was given, that those who may see a number do, and that the reason which is saved is the one that was typed.
 - The other statuses and totals, the history as it's listed, with its pages and the names that it shows, My work, each path's title and rate, which jobs and homes the board marks for a path, and the way from the ranking to the rest of the Paths screen.
+- That a tie between drafts goes to the first home in the drawing. src/drafting.tests compares drafts with a search of every set of homes.
+- That a draft which hasn't changed can be issued, the name that's shown for its issuer, and the lists of homes and jobs that are made from a draft or an order for its screen.
 - The order of the drawing, and all that the page does with the server's answers.
 - That visitors see nothing, and that only the foreman lets people in and gives out roles.
 - That no mutation's reply gives away a phone number, to the rest of the crew or to someone who once held the job.
 - Edits from screens that are out of date, lost replies, crashes and restarts.
-- People acting at once. The gate runs each of four races about 200 times, with the callers arriving at different moments.
-- A village of 2,000 jobs, whose board took the server 0.04 s, and whose Paths screen took 0.2 s. Those times grow with the square of the number of jobs.
+- People acting at once. The gate runs each of five races about 200 times, with the callers arriving at different moments.
+- A village of 2,000 jobs, whose board took the server 0.04 s, and whose Paths screen took 0.2 s. A draft took the server at most 0.05 s, whatever the hours, and one of all 2,000 jobs was on the screen in 0.4 s. Those times grow with the square of the number of jobs. So does a draft's memory, which would pass a request's limit of 256 MiB at about 11,000 unlit homes. It worked with 10,000.
 
 ## Stet's parts
-The page uses the look, data_table, zoomable, dialog, toasts, tabs, menus, relative_time, avatar and icons. It leaves these:
+The page uses the look, data_table, zoomable, dialog, toasts, tabs, menus, combobox's MultiSelect, relative_time, avatar and icons. It leaves these:
 - tree_view, since the drawing has to show spans, poles and lit houses, and the table of jobs already lists them line by line.
+- data_table for a work order's homes and jobs, since those are plain lists that are read whole, in the drawing's order.
 - combobox for choosing a feeder, since that's usually filled in already, and a phone's own picker needs no typing.
 - panes, since the board becomes one column on a phone, and tooltips, since a phone has no pointer to rest.
 
