@@ -2,24 +2,28 @@
 
 ## Open questions
 Each says what the app does until the owner decides otherwise.
-- **Is an order done once none of its homes is on the list as a house?** Yes. It shows 0 of 0 ready, and stays until it's ended or replaced.
-- **What of a promise to a house that has since been removed, or turned into a pole or a span?** It's ignored, like a promise to a home that's ready. So is the leaving out of a job that has been removed.
+- **May someone who helped on a job pass it, if they've since become an inspector?** No. The ticket on helping doesn't say, and nobody passes their own work. That holds even if they stopped helping, or the list was cleared. They can still send it back.
+- **Should a helper see the household's phone number?** No. It's still only for the job's holder, the foreman and the inspectors.
 
 ## Rules that always hold
 Who may see and do what:
 - A visitor, or someone who has joined and is waiting to be let in, sees nothing of the village and changes nothing in it.
 - The crew, the inspectors and the foreman see every job and its history, and the work order.
-- A household's phone number is seen only by the foreman, the inspectors and whoever holds its job, until that passes. Claiming the house is enough, and needs nobody's approval. Only the foreman changes it, and that isn't put in the history.
+- A household's phone number is seen only by the foreman, the inspectors and whoever holds its job, until that passes. Claiming the house is enough, and needs nobody's approval, but helping on it isn't. Only the foreman changes it, and that isn't put in the history.
 - Only the foreman lets people in and gives out roles, and needs no second person to make an inspector.
 - Only the foreman adds, edits or removes a job.
 - Only the foreman drafts, issues or ends a work order.
 - Only the crew and the foreman claim jobs, each for themselves, so an inspector does no wiring. Only whoever holds a job finishes it. They can hand it back, and the foreman can do that for them.
+- Only the crew and the foreman start helping on a job, each for themselves, and only while someone else has it claimed. Only a helper stops their own help, and only while the job is claimed.
+- Being a helper doesn't let anyone finish a job, take back its finishing or hand it back.
 - Only an inspector passes a job or sends it back, and only once it's finished. The foreman doesn't inspect.
 - Only an inspector or the foreman reopens a job that has passed.
 
 The work:
-- Nobody passes their own work. A job is the work of everyone who ever claimed it, even if they've since become an inspector.
+- Nobody passes their own work. A job is the work of everyone who ever claimed it or helped on it, even if they've since become an inspector.
 - A job has one holder at a time, and nobody can claim it from under them.
+- Starting or stopping help changes no job's stage or hours, and no path, work order or home's readiness.
+- Helpers stay listed when a job is finished, taken back, sent back or passed. Handing it back or reopening it clears the list, so whoever claims it next starts with none.
 - A home is ready only when its own wiring and every job back to the supply have passed.
 - Reopening a job takes readiness from exactly the homes that it feeds, and changes neither its plan nor any other job. So those homes are ready again as soon as it passes again.
 - Only a pass or a reopening changes which homes are ready.
@@ -50,12 +54,19 @@ The work order:
 - The history comes ten lines at a time, newest first, both for the village and for one job.
 - There's no limit on how many steps one person takes, and the history is kept for good.
 - Whoever finished a job can take that back until it's inspected.
-- Someone who is disabled or given another role keeps the jobs that they hold, until those are handed back.
+- Someone who is disabled or given another role keeps the jobs that they hold, until those are handed back. They stay listed as a helper too, and one who has become an inspector can still stop.
 - If a job is finished while the foreman is editing it, the form puts back its kind and its feeder, and keeps the rest of the edit.
 - The screens are in English. Names and notes can be in any script, but a phone number has to be in the digits 0 to 9.
 
+Helping:
+- Help is on a job's screen. It needs nobody's approval, and one person can help on several jobs. Stop helping is there too, and wherever a job is listed with its buttons.
+- A job's screen lists its helpers after its holder, by their names now, in the order that they started. Someone who stops and starts again goes to the end.
+- My work has "Helping with": the claimed jobs that the person is helping on, each with its holder, in the drawing's order. It's hidden when it's empty.
+- Starting and stopping each add a line to the history, as in "Salma began helping on School span" and "Salma stopped helping on School span". Clearing the list adds no line of its own.
+- A press isn't refused just because someone has started or stopped helping since the screen was drawn, so several people can press Help at once. Any other change to the job stops a late Help or Stop helping, as it does every step.
+
 A draft:
-- The foreman gives the crew's hours, from 0.1 to 9,999 in tenths, and may pick promised homes and jobs to leave out. A promise to a home that's ready is ignored, and so is the leaving out of a job that has passed. Each picker lists the first 50 that match what has been typed.
+- The foreman gives the crew's hours, from 0.1 to 9,999 in tenths, and may pick promised homes and jobs to leave out. A promise is ignored if its home is ready, or has been removed or turned into a pole or a span. So is the leaving out of a job that has passed or been removed. Each picker lists the first 50 that match what has been typed.
 - A draft is a set of homes that aren't ready. Its jobs are those from the supply to these homes that haven't passed, and its hours are what's left of those jobs, each counted once.
 - It has as many homes as the hours allow, with every promised home and no job that was left out. A tie goes to fewer hours, and then to the draft with the first home in the drawing that only one of them has.
 - It shows its homes, the hours used and spare, and its jobs with their numbers, in the drawing's order, divided into those to build and those to inspect.
@@ -67,5 +78,5 @@ An order:
 - An order shows who issued it and when, the hours it was given, how many of its homes are ready, and its jobs and hours left. It keeps the name that its issuer had then, as a line of the history does.
 - One of its homes counts only while it's on the list as a house.
 - Its jobs and hours follow the village as it is now. So a job that's reopened or moved onto the way to one of its homes joins it, even if that takes it over its hours, or the job was left out of the draft.
-- It shows as done while all its homes are ready, and stays until it's ended or replaced, even through a restart.
+- It shows as done while all its homes are ready, and stays until it's ended or replaced, even through a restart. One with no homes left is done, with 0 of 0 ready.
 - The board shows its progress above the recommendation, and can mark its jobs and homes in the drawing, in place of a path.
