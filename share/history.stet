@@ -11,4 +11,6 @@ pub table Happening | verb: Str {
   passed            | "passed"
   sent_back         | "sent back"
   reopened          | "reopened"
+  began_helping     | "began helping on"
+  stopped_helping   | "stopped helping on"
 }

@@ -104,6 +104,8 @@ pub spec fn may_take(person: Str, role: Role, saved: Job, step: Step) -> Bool {
     (:pass, :finished(_)) => role is :inspector and not saved.workers.has(person)
     (:send_back, :finished(_)) => role is :inspector
     (:reopen, :passed(_, _)) => role is :inspector | :foreman
+    (:help, :claimed(holder)) => does_wiring and holder != person and not saved.helpers.has(person)
+    (:stop_helping, :claimed(_)) => role != :waiting and saved.helpers.has(person)
     else => false
   }
 }
@@ -123,6 +125,9 @@ pub fn Member.refusal(self, saved: Job, step: Step) -> Str? {
     :finish | :resume if not is_holder => "Someone else holds that job."
     :pass if saved.workers.has(@id) =>
       "You worked on this job, so another inspector has to pass it."
+    :help if is_holder => "You hold that job yourself."
+    :help if saved.helpers.has(@id) => "You're already helping on that job."
+    :stop_helping if not saved.helpers.has(@id) => "You aren't helping on that job."
     else => none
   }
 }
@@ -130,7 +135,9 @@ pub fn Member.refusal(self, saved: Job, step: Step) -> Str? {
 table role_refusal(step: Step, role: Role) -> Str? {
   :claim_job or :finish or :resume | :crew or :foreman      => none
   :claim_job or :finish or :resume | _                      => "Only the crew and the foreman do the wiring."
-  :hand_back                       | _                      => none
+  :help                            | :crew or :foreman      => none
+  :help                            | _                      => "Only the crew and the foreman can help on a job."
+  :hand_back or :stop_helping      | _                      => none
   :pass or :send_back              | :inspector             => none
   :pass or :send_back              | _                      => "Only an inspector can pass a job or send it back."
   :reopen                          | :inspector or :foreman => none

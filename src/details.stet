@@ -1,6 +1,7 @@
 // One job, with its place in the network.
 import server/backend { User }
 import ../share/plans { JobId, Phone, Plan }
+import ./account
 import ./jobs { JobRow }
 import ./readiness { feeds, is_home }
 import ./roles
@@ -11,6 +12,7 @@ pub data Details {
   row: JobRow,
   plan: Plan,
   phone: Phone?,
+  helpers: List<Text>,  // Their names, in the order that they started.
   route: List<JobRow>,  // From the supply to this job.
   homes: List<JobRow>,  // Those that it feeds. A house feeds itself.
   may_plan: Bool,
@@ -36,6 +38,7 @@ export query of_job(user: User, db: State, id: JobId) -> Details {
     row: jobs.row_at(db, caller, whole, place),
     plan: saved.plan,
     phone: db.phone_of(caller, id),
+    helpers: saved.helpers.map(helper => account.name_of(db, helper)),
     route: jobs.rows_at(db, caller, whole, whole.lines.route_to(place)),
     homes: homes_fed_by(db, caller, whole, place),
     may_plan: caller.may_plan(),

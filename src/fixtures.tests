@@ -158,6 +158,8 @@ pub fn step_call(step: Step, version: JobVersion) -> ExportCall<()> {
     :pass => Server.work.pass(seen)
     :send_back => Server.work.send_back(seen, "A joint is loose.")
     :reopen => Server.work.reopen(seen, "Storm damage.")
+    :help => Server.work.help(seen)
+    :stop_helping => Server.work.stop_helping(seen)
   }
 }
 

@@ -70,12 +70,14 @@ test "a house that turns out to be a pole loses its number" {
   })
 }
 
-test "nothing tells the rest of the crew a household's number" {
+test "nothing tells the rest of the crew a household's number, even if they help on its job" {
   set_time_limit(5m)
+  is_helping = each(false, true)
   two_worlds.run(play, worlds => {
     team = new_team()
     team.add(:home, "Amena", 2.0, none)
     act(team.rafiq, :claim_job, 1)
+    if is_helping { act(team.salma, :help, 1) }
     _ = worlds.secretly_either(
       owner: team.foreman,
       outsiders: [team.salma, anonymous()],

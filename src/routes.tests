@@ -25,6 +25,7 @@ data Task {
   progress: Progress = :open,
   holder: Person? = none,
   workers: Set<Person> = Set(),
+  helpers: List<Person> = [],
   has_fault: Bool = false,
   phone: Phone? = none,
 }
@@ -96,6 +97,9 @@ fn Model.may_take(self, by: Person, step: Step, task: Task) -> Bool {
     :pass => task.progress is :finished and role is :inspector and not task.workers.has(by)
     :send_back => task.progress is :finished and role is :inspector
     :reopen => task.progress is :passed and role != :crew
+    :help =>
+      task.progress is :claimed and role != :inspector and not holds and not task.helpers.has(by)
+    :stop_helping => task.progress is :claimed and task.helpers.has(by)
   }
 }
 
@@ -116,14 +120,16 @@ fn Model.take_step(edit self, by: Person, step: Step, id: JobId) -> Bool {
     :pass => (:passed, "passed")
     :send_back => (:claimed, "sent_back")
     :reopen => (:open, "reopened")
+    :help => (:claimed, "began_helping")
+    :stop_helping => (:claimed, "stopped_helping")
   }
 
   task.progress = progress
-  if step is :claim_job {
-    task.holder = by
-    task.workers.add(by)
-  }
-
+  if step is :claim_job { task.holder = by }
+  if step is :claim_job | :help { task.workers.add(by) }
+  if step is :help { task.helpers.push(by) }
+  if step is :stop_helping { task.helpers.retain(helper => helper != by) }
+  if step is :hand_back | :reopen { task.helpers.clear() }
   if progress is :open { task.holder = none }
   task.has_fault = step is :send_back | :reopen or (task.has_fault and step != :pass)
   @tasks[id] = task
@@ -206,9 +212,11 @@ type Halves = u8 where 1 <= it <= 18  // of an hour
 type Sketch { kind: Kind, feeder: Number?, is_long: Bool }
 
 // Random steps are mostly refused, so `advance` has everyone try to claim, finish and pass a job.
+// With `gather`, they all try to claim it and then to help, in turn from `first`.
 type Action =
   | step(by: Person, step: Step, id: Number)
   | advance(id: Number, stages: u8)
+  | gather(id: Number, first: Person)
   | add(Sketch)
   | replan(id: Number, sketch: Sketch)
   | remove(id: Number)
@@ -272,6 +280,9 @@ fn Pair.perform(edit self, action: Action) {
     :step(by, step, id) => @try_step(by, step, id)
     :advance(id, stages) => for step in [Step.claim_job, :finish, :pass][..3 - Int(stages) % 3] {
       for by in [1, 2, 3, 0] { @try_step(u8(by), step, id) }
+    }
+    :gather(id, first) => for step in [Step.claim_job, :help] {
+      for turn in 0..4 { @try_step(u8((Int(first) + turn) % 4), step, id) }
     }
     :add(sketch) => {
       reply = foreman.post_call(Server.planning.add(sketch.plan()))
@@ -409,6 +420,7 @@ fn Pair.compare_screens_of(self, person: Person) {
     is_holder = task.holder == person and task.progress != :passed
     expect shown.phone == if role != :crew or is_holder { task.phone } else { none }
     expect shown.row.steps == Step.all.filter(step => model.may_take(person, step, task))
+    expect shown.helpers == task.helpers.map(helper => copy model.names[helper])
     expect shown.route.map(row => row.id) == model.route(id).reversed()
     @compare_history(person, id)
   }

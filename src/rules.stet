@@ -106,7 +106,8 @@ fn what_happened(was: Job?, now: Job?, role: Role) -> Happening? {
   earlier = was else return now.map(_ => Happening.added)
   later = now else return :removed
   if earlier.plan != later.plan {
-    return if earlier.stage == later.stage { :edited } else { none }
+    is_only_edited = earlier.stage == later.stage and earlier.helpers == later.helpers
+    return if is_only_edited { :edited } else { none }
   }
 
   match (earlier.stage, later.stage) {
@@ -116,6 +117,8 @@ fn what_happened(was: Job?, now: Job?, role: Role) -> Happening? {
     (:finished(_), :claimed(_)) => if role is :inspector { :sent_back } else { :resumed }
     (:finished(_), :passed(_, _)) => :passed
     (:passed(_, _), :open) => :reopened
+    (:claimed(_), :claimed(_)) if later.helpers.size > earlier.helpers.size => :began_helping
+    (:claimed(_), :claimed(_)) if later.helpers.size < earlier.helpers.size => :stopped_helping
     else => none
   }
 }

@@ -72,6 +72,18 @@ export mutation reopen(
   proof readiness.readiness_follows_passes(old db.saved_jobs(), db.saved_jobs())
 }
 
+export mutation help(user: User, now: Now, edit db: State, seen: Seen<JobVersion>) {
+  claim succeeds == is_valid(old db, user, seen, :help)
+
+  decide(user, now, edit db, seen, :help)
+}
+
+export mutation stop_helping(user: User, now: Now, edit db: State, seen: Seen<JobVersion>) {
+  claim succeeds == is_valid(old db, user, seen, :stop_helping)
+
+  decide(user, now, edit db, seen, :stop_helping)
+}
+
 // Whether this person may take the step, and saw the job as it is now.
 spec fn is_valid(db: State, user: User, seen: Seen<JobVersion>, step: Step) -> Bool {
   db.saved_jobs().get(seen.value.id) is some(saved)

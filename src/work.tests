@@ -66,8 +66,8 @@ test "each person is offered just their own steps, and the server refuses the re
     // These are for a job that's open, one that Salma holds, one that Rafiq finished, and one that
     // passed.
     offers = [
-      (team.foreman, ["claim_job", "hand_back", "", "reopen"]),
-      (team.rafiq, ["claim_job", "", "resume", ""]),
+      (team.foreman, ["claim_job", "hand_back help", "", "reopen"]),
+      (team.rafiq, ["claim_job", "help", "resume", ""]),
       (team.salma, ["claim_job", "hand_back finish", "", ""]),
       (team.nasrin, ["", "", "pass send_back", "reopen"]),
     ]

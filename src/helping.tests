@@ -1,0 +1,154 @@
+// Helping on someone else's job.
+import server/scenarios { TestClient, kill, start }
+import ./activity
+import ./board
+import ./details
+import ./fixtures { Team, act, new_team, row_for, step_call }
+import ./job { Step }
+import ./main { play }
+import ./paths
+import ./people { invited }
+
+with scenarios
+
+// Returns the team, Karim, who is in the crew too, and his account's id.
+//  1 Bazar pole       passed, 3 hours
+//     2 School span   claimed by Rafiq, 4 hours
+//        3 Chandni       passed, 1 hour
+//        4 Dulal         open, 1 hour
+fn team_at_school() -> (Team, TestClient, Text) {
+  (team, (karim, karim_id)) = (new_team(), invited("karim"))
+  team.add(:pole, "Bazar pole", 3.0, none)
+  team.add(:span, "School span", 4.0, 1)
+  for name in ["Chandni", "Dulal"] { team.add(:home, name, 1.0, 2) }
+  for id in [1, 3] { team.complete(id) }
+  act(team.rafiq, :claim_job, 2)
+  (team, karim, karim_id)
+}
+
+fn Team.helpers(self) -> List<Text> { @nasrin.send(Server.details.of_job(2)).helpers }
+
+// The lines of the history since `team_at_school`, oldest first.
+fn Team.new_lines(self) -> List<Text> {
+  events = @nasrin.send(Server.activity.recent(none, none)).events.filter(it => it.number > 11)
+  events.reversed().map(it => "{it.person} {it.what.verb} {it.job_name}")
+}
+
+// Tries a step from a screen that's up to date, and returns why it's refused.
+fn Team.refusal(self, member: TestClient, step: Step, id: Int) -> Text {
+  member.send(step_call(step, row_for(@foreman, id).version)) catch e { return e.message }
+  "accepted"
+}
+
+test "helpers are listed in the order that they started, and each start and stop is recorded" {
+  play(() => {
+    (team, karim, _) = team_at_school()
+    for member in [karim, team.salma] { act(member, :help, 2) }
+    kill()
+    start([])
+    expect team.helpers() == ["karim", "salma"]
+    act(karim, :stop_helping, 2)
+    expect team.helpers() == ["salma"]
+    act(karim, :help, 2)
+    expect team.helpers() == ["salma", "karim"] and row_for(karim, 2).worker == "rafiq"
+    expect team.new_lines() == [
+      "karim began helping on School span",
+      "salma began helping on School span",
+      "karim stopped helping on School span",
+      "karim began helping on School span",
+    ]
+  })
+}
+
+test "only the crew and the foreman help, once each, on a job that someone else has claimed" {
+  play(() => {
+    ((team, karim, _), waiting) = (team_at_school(), invited("mal", :waiting).0)
+    act(team.salma, :help, 2)
+    expect team.refusal(team.salma, :help, 2) == "You're already helping on that job."
+    expect team.refusal(karim, :stop_helping, 2) == "You aren't helping on that job."
+    expect team.refusal(team.rafiq, :help, 2) == "You hold that job yourself."
+    expect team.refusal(waiting, :help, 2) == "The foreman hasn't let you in yet."
+    expect team.refusal(team.nasrin, :help, 2) == "Only the crew and the foreman can help on a job."
+    expect team.refusal(team.salma, :help, 4) == "Nobody has claimed that job."
+    expect team.refusal(team.salma, :help, 1) == "That job has already passed."
+    expect team.new_lines() == ["salma began helping on School span"]
+    act(team.foreman, :help, 2)
+    expect team.helpers() == ["salma", "Foreman"]
+  })
+}
+
+test "a helper takes none of the holder's steps, and stays listed until the job is open again" {
+  play(() => {
+    (team, karim, _) = team_at_school()
+    act(team.salma, :help, 2)
+    for step in [Step.finish, :hand_back] {
+      expect team.refusal(team.salma, step, 2) == "Someone else holds that job."
+    }
+
+    act(team.rafiq, :finish, 2)
+    expect team.helpers() == ["salma"]
+    expect team.refusal(team.salma, :resume, 2) == "Someone else holds that job."
+    expect team.refusal(team.salma, :stop_helping, 2).contains("That job is finished")
+    expect team.refusal(karim, :help, 2).contains("That job is finished")
+    each(act(team.nasrin, :send_back, 2), act(team.rafiq, :resume, 2))
+    expect team.helpers() == ["salma"] and row_for(karim, 2).worker == "rafiq"
+    act(karim, :help, 2)
+    act(team.salma, :stop_helping, 2)
+    expect team.helpers() == ["karim"]
+  })
+}
+
+test "handing a job back clears its helpers, with no line of its own" {
+  play(() => {
+    (team, karim, _) = team_at_school()
+    for member in [team.salma, karim] { act(member, :help, 2) }
+    act(team.rafiq, :hand_back, 2)
+    expect team.new_lines()[2..] == ["rafiq handed back School span"]
+    expect row_for(karim, 2).status is :open and team.helpers() == []
+    act(team.salma, :claim_job, 2)
+    expect team.helpers() == []
+  })
+}
+
+test "a job keeps its helpers when it passes, and loses them when it's reopened" {
+  play(() => {
+    (team, _, _) = team_at_school()
+    act(team.salma, :help, 2)
+    act(team.rafiq, :finish, 2)
+    act(team.nasrin, :pass, 2)
+    expect team.ready_homes() == ["Chandni"] and team.helpers() == ["salma"]
+    act(team.foreman, :reopen, 2)
+    expect row_for(team.salma, 3).status is :cut_off and team.helpers() == []
+    expect team.new_lines()[3..] == ["Foreman reopened School span"]
+  })
+}
+
+test "helping changes no hours, no path and no work order" {
+  play(() => {
+    (team, karim, _) = team_at_school()
+    team.issue(4.0)
+    before = team.nasrin.send(Server.paths.outlook())
+    for member in [team.salma, karim] { act(member, :help, 2) }
+    shown = team.nasrin.send(Server.board.overview(none))
+    expect shown.totals.hours_left == 5.0 and (shown.best[0].homes, shown.best[0].hours) == (2, 5.0)
+    expect shown.order is some(order)
+      and (order.homes, order.ready, order.hours_left) == ([3], 0, 4.0)
+    expect team.nasrin.send(Server.paths.outlook()) == before
+  })
+}
+
+test "someone who becomes an inspector can't pass a job that they ever helped on" {
+  play(() => {
+    (team, karim, karim_id) = team_at_school()
+    act(karim, :help, 2)
+    team.foreman.send(Server.people.set_role(karim_id, :inspector))
+    if each(false, true) { act(karim, :stop_helping, 2) }
+    if each(false, true) {
+      for step in [Step.hand_back, :claim_job] { act(team.rafiq, step, 2) }
+    }
+
+    act(team.rafiq, :finish, 2)
+    expect team.refusal(karim, :pass, 2).contains("You worked on this job")
+    act(team.nasrin, :pass, 2)
+  })
+}
