@@ -25,7 +25,8 @@ pub type Reason = Text
   where not it.is_blank() and it.char_count() <= 500, "Say what's wrong, in up to 500 characters."
 
 // A job as someone saw it when they decided what to do. Every change gives it a new revision, so a
-// late press can't act on a job that has been changed and changed back.
+// late press can't act on a job that has been changed and changed back. Starting or stopping help
+// is the exception, since a gang presses Help together, and it mustn't stop the holder's Finish.
 pub data JobVersion { key id: JobId, revision: Int }
 
 // A household's number, or "" if it has none.

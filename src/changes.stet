@@ -66,7 +66,7 @@ pub fn State.take_step(
   saved = @saved_job(id)
   if caller.refusal(saved, step) is some(reason) { fail calls.forbidden(reason) }
   var changed = saved.after(step, caller.id, fault)
-  changed.revision = @record(Event {
+  number = @record(Event {
     job_id: id,
     job_name: saved.plan.name,
     what: step.happening(),
@@ -75,6 +75,7 @@ pub fn State.take_step(
     fault,
   })
 
+  if step is not (:help | :stop_helping) { changed.revision = number }
   @jobs.put(id, changed)
 }
 

@@ -3,7 +3,7 @@ import server/scenarios { TestClient, kill, start }
 import ./activity
 import ./board
 import ./details
-import ./fixtures { Team, act, new_team, row_for, step_call }
+import ./fixtures { Lag, Team, act, new_team, only_winner, race, row_for, step_call }
 import ./job { Step }
 import ./main { play }
 import ./paths
@@ -150,5 +150,56 @@ test "someone who becomes an inspector can't pass a job that they ever helped on
     act(team.rafiq, :finish, 2)
     expect team.refusal(karim, :pass, 2).contains("You worked on this job")
     act(team.nasrin, :pass, 2)
+  })
+}
+
+test "a late Help doesn't join whoever has claimed the job since" {
+  play(() => {
+    (team, karim, _) = team_at_school()
+    late_help = step_call(:help, row_for(karim, 2).version)
+    act(team.rafiq, :hand_back, 2)
+    act(team.salma, :claim_job, 2)
+    expect karim.send(late_help) fails e and e.code == "changed_elsewhere"
+  })
+}
+
+// Rafiq holds the one job. A race plays its scene many times, so this is as small as it can be.
+fn team_at_pole() -> Team {
+  team = new_team()
+  team.add(:pole, "Bazar pole", 3.0, none)
+  act(team.rafiq, :claim_job, 1)
+  team
+}
+
+test "two people who press Help at once are both listed, once each" (lags: [Lag; 3]) {
+  play(() => {
+    team = team_at_pole()
+    call = step_call(:help, row_for(team.salma, 1).version)
+    gang = [team.foreman, team.salma, team.salma]
+    replies = race(lags, i => gang[i].post_call(call))
+    expect replies[0].status() == 200
+    _ = only_winner(replies[1..])
+    expect team.rafiq.send(Server.details.of_job(1)).helpers.sorted() == ["Foreman", "salma"]
+  })
+}
+
+test "help never stops the holder's press, and none is added after it" (lags: [Lag; 3]) {
+  step: Step = each(:finish, :hand_back)
+  play(() => {
+    team = team_at_pole()
+    act(team.foreman, :help, 1)
+    version = row_for(team.rafiq, 1).version
+    rivals = [(team.rafiq, step), (team.salma, Step.help), (team.foreman, Step.stop_helping)]
+    replies = race(lags, i => rivals[i].0.post_call(step_call(rivals[i].1, version)))
+    expect replies[0].status() == 200 and replies.all(reply => reply.status() is 200 | 403)
+
+    var listed = List<Text>()
+    if replies[2].status() != 200 { listed.push("Foreman") }
+    if replies[1].status() == 200 { listed.push("salma") }
+    expect team.rafiq.send(Server.details.of_job(1)).helpers
+      == if step is :finish { listed } else { [] }
+    events = team.rafiq.send(Server.activity.recent(1, none)).events
+    expect events[0].person == "rafiq"
+      and events.size == 3 + replies.count(reply => reply.status() == 200)
   })
 }

@@ -15,7 +15,7 @@ pub data Job {
   stage: Stage = :open,
   workers: List<Text> = [],  // Everyone who has ever claimed it or helped on it.
   fault: Text = "",          // Why it was last sent back or reopened, until it passes.
-  revision: Int = 0,         // The number of its latest event.
+  revision: Int = 0,         // The number of its latest event, apart from those about helping.
   helpers: List<Text> = [],  // In the order that they started.
 } where fits_workers(stage, workers) and fits_helpers(stage, workers, helpers)
 

@@ -105,6 +105,7 @@ fn Model.may_take(self, by: Person, step: Step, task: Task) -> Bool {
 
 fn Model.record(edit self, by: Person, what: Str, id: JobId) {
   @history.push(Line { by, name: @names[by], what, id })
+  if what.ends_with("helping") { return }  // That puts nobody's screen out of date.
   if edit @tasks.get(id) is some(task) { task.revision = @history.size }
 }
 

@@ -77,9 +77,8 @@ fn uses_new_numbers(before: State, after: State) -> Bool {
 }
 
 fn records_changes(before: State, after: State, person: Str) -> Bool {
-  after.jobs.all_changes(before.jobs, (id, _, now) => {
-    // A job that was removed has no revision, and its event is the last one.
-    event_number = now?.revision else after.history.size()
+  after.jobs.all_changes(before.jobs, (id, was, now) => {
+    event_number = after.line_for(was, now)
     not before.history.has(event_number)
       and after.history.get(event_number) is some(event)
       and event.job_id == id
@@ -87,12 +86,24 @@ fn records_changes(before: State, after: State, person: Str) -> Bool {
   })
 }
 
-// Each new line has to be the one that its job points to, so no change gets a second line.
+// The number of the line that records a change, which is the job's new revision. A job that was
+// removed has none, and helping gives it none, so then it's the last line.
+fn State.line_for(self, was: Job?, now: Job?) -> Int {
+  later = now else return @history.size()
+  if was is some(earlier) and is_help(earlier, later) { @history.size() } else { later.revision }
+}
+
+// Whether someone has started or stopped helping.
+fn is_help(earlier: Job, later: Job) -> Bool {
+  later.stage == earlier.stage and later.plan == earlier.plan and later.helpers != earlier.helpers
+}
+
+// Each new line has to be the one for its job's change, so no change gets a second line.
 fn records_truly(before: State, after: State, role: Role, time: Moment) -> Bool {
   after.history.all_changes(before.history, (number, earlier_line, line) => {
     (none, some(event)) = (earlier_line, line) else return true
     (was, now) = (before.jobs.get(event.job_id), after.jobs.get(event.job_id))
-    number == (now?.revision else after.history.size())
+    number == after.line_for(was, now)
       and what_happened(was, now, role) == event.what
       and event.job_name == (now?.plan.name else was?.plan.name else "")
       and event.by_name == after.names.get(event.by)
