@@ -46,6 +46,31 @@ fn keeps_workers(before: State, after: State) -> Bool {
   })
 }
 
+// Job's own type says that an open job has no helpers.
+fn changes_only_own_help(before: State, after: State, person: Text, role: Role) -> Bool {
+  after.jobs.all_changes(before.jobs, (_, was, now) => {
+    (some(earlier), some(later)) = (was, now) else return true
+    if later.helpers == earlier.helpers or later.stage is :open { return true }
+    if earlier.stage is not :claimed(_) or later.stage != earlier.stage { return false }
+    if earlier.helpers.has(person) {
+      role != :waiting and later.helpers == earlier.helpers.filter(helper => helper != person)
+    } else {
+      role is :crew | :foreman and later.helpers == earlier.helpers + [person]
+    }
+  })
+}
+
+fn helps_alone(before: State, after: State) -> Bool {
+  after.jobs.all_changes(before.jobs, (id, was, now) => {
+    (some(earlier), some(later)) = (was, now) else return true
+    if not is_help(earlier, later) { return true }
+    later.plan == earlier.plan
+      and later.fault == earlier.fault
+      and later.revision == earlier.revision
+      and after.jobs.all_changes(before.jobs, (other, _, _) => other == id)
+  })
+}
+
 // Otherwise a passed house could be moved to a live pole, and be ready on a connection that nobody
 // has inspected.
 fn keeps_built_work(before: State, after: State) -> Bool {
@@ -95,7 +120,7 @@ fn State.line_for(self, was: Job?, now: Job?) -> Int {
 
 // Whether someone has started or stopped helping.
 fn is_help(earlier: Job, later: Job) -> Bool {
-  later.stage == earlier.stage and later.plan == earlier.plan and later.helpers != earlier.helpers
+  later.stage == earlier.stage and later.helpers != earlier.helpers
 }
 
 // Each new line has to be the one for its job's change, so no change gets a second line.
@@ -117,8 +142,7 @@ fn what_happened(was: Job?, now: Job?, role: Role) -> Happening? {
   earlier = was else return now.map(_ => Happening.added)
   later = now else return :removed
   if earlier.plan != later.plan {
-    is_only_edited = earlier.stage == later.stage and earlier.helpers == later.helpers
-    return if is_only_edited { :edited } else { none }
+    return if earlier.stage == later.stage { :edited } else { none }
   }
 
   match (earlier.stage, later.stage) {

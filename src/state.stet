@@ -101,6 +101,18 @@ pub State is saved_state.Stored {
       tx.keeps_rule("a job never forgets who worked on it", keeps_workers(before, after))
     proved require kept_workers
 
+    kept_helpers = tx.keeps_rule(
+      "people start and stop only their own help, while the job is claimed",
+      changes_only_own_help(before, after, tx.user_id, role),
+    )
+    proved require kept_helpers
+
+    kept_rest = tx.keeps_rule(
+      "helping changes nothing else about that job, or any other",
+      helps_alone(before, after),
+    )
+    proved require kept_rest
+
     kept_in_place =
       tx.keeps_rule("built work stays where it was built", keeps_built_work(before, after))
     proved require kept_in_place

@@ -262,6 +262,102 @@ test "a step can't bring an edit with it" {
   expect broken_by(:foreman, db => db.force_as(line(1, what), edited)) == untrue
 }
 
+// Bina holds it, unless it's open.
+fn helped_pole(stage: Stage, helpers: List<Text>) -> Job {
+  Job { plan: pole, stage, workers: ["ali", "bina", "chand", "dulal"], helpers, revision: 1 }
+}
+
+fn broken_on_helped(role: Role, earlier: Job, make_edit: fn(edit State)) -> Text {
+  var before = three_poles(:open)
+  before.jobs.put(1, earlier)
+  broken_after(before, role, make_edit)
+}
+
+// Helping adds a line, and gives the job no new revision.
+fn State.force_help(edit self, what: Happening, changed: Job) {
+  _ = @record(line(1, what))
+  @jobs.put(1, changed)
+}
+
+const held = Stage.claimed("bina")
+const not_own_help = "people start and stop only their own help, while the job is claimed"
+
+test "people start and stop only their own help, while the job is claimed" {
+  changes: List<(Role, Stage, List<Text>, List<Text>)> = [
+    (:waiting, held, [], ["ali"]),
+    (:inspector, held, [], ["ali"]),
+    (:foreman, held, [], ["chand"]),
+    (:crew, held, ["chand"], ["ali", "chand"]),
+    (:crew, held, ["ali"], ["ali", "ali"]),
+    (:crew, held, ["chand", "dulal"], ["dulal", "chand"]),
+    (:foreman, held, ["chand"], []),
+    (:crew, held, ["ali", "chand"], []),
+    (:waiting, held, ["ali"], []),
+    (:crew, :finished("bina"), [], ["ali"]),
+    (:crew, :passed("bina", "esha"), ["ali"], []),
+  ]
+  for (role, stage, from, to) in changes {
+    what: Happening = if to.size > from.size { :began_helping } else { :stopped_helping }
+    broken = broken_on_helped(
+      role,
+      helped_pole(stage, from),
+      db => db.force_help(what, helped_pole(stage, to)),
+    )
+    expect broken == not_own_help
+  }
+}
+
+test "a step that doesn't open a job keeps its helpers" {
+  broken = broken_on_helped(:inspector, helped_pole(:finished("bina"), ["ali"]), db => {
+    db.force_as(line(1, :sent_back, fault: "It leans."), Job {
+      ..helped_pole(held, []),
+      fault: "It leans.",
+    })
+  })
+
+  expect broken == not_own_help
+}
+
+test "helping changes nothing else about that job, or any other" {
+  helped = helped_pole(held, ["ali"])
+  broken = broken_on_helped(
+    :foreman,
+    helped_pole(held, []),
+    db => each(
+      db.force_help(:began_helping, Job { ..helped, plan: Plan { ..pole, hours: 9.0 } }),
+      db.force_help(:began_helping, Job { ..helped, fault: "It leans." }),
+      db.force_as(line(1, :began_helping), helped),
+      {
+        db.force(3, Job { plan: Plan { ..pole, feeder: 1 } })
+        db.force_help(:began_helping, helped)
+      },
+    ),
+  )
+
+  expect broken.contains("helping changes nothing else")
+}
+
+test "starting or stopping help gets one line, which can say only what happened" {
+  changes: List<(List<Text>, List<Text>, Happening)> = [
+    (["chand"], ["chand", "ali"], :began_helping),
+    (["chand", "ali", "dulal"], ["chand", "dulal"], :stopped_helping),
+  ]
+  for (from, to, happened) in changes {
+    (earlier, later) = (helped_pole(held, from), helped_pole(held, to))
+    for what in Happening.all {
+      broken = broken_on_helped(:crew, earlier, db => db.force_help(what, later))
+      expect broken == if what == happened { "" } else { untrue }
+    }
+
+    expect broken_on_helped(:crew, earlier, db => db.jobs.put(1, later)).contains("is recorded")
+    twice = broken_on_helped(:crew, earlier, db => {
+      for _ in 0..2 { db.force_help(happened, later) }
+    })
+
+    expect twice == untrue
+  }
+}
+
 test "a job's feeder is a pole or a span on the list" {
   expect broken_by(:foreman, db => db.force(2, none)).contains("a job's feeder")
   house = Job { plan: Plan { ..pole, kind: :home } }
