@@ -156,9 +156,13 @@ test "on every screen, the longest names fit a phone" {
     for member in [team.foreman, team.rafiq] { rename(member, "R".repeat(100)) }
     team.complete(2)
     team.build(1)
+    team.add(:home, "N".repeat(60), 2.0, 1)
+    act(team.rafiq, :claim_job, 3)
+    act(team.foreman, :help, 3)
     tab = team.foreman.open_tab("/")
     tab.resize(390, 800)
-    screens = "/ /work /paths /paths?tab=ahead /jobs /jobs/1 /jobs/2 /jobs/1/edit /jobs/new /people"
+    screens =
+      "/ /work /paths /paths?tab=ahead /jobs /jobs/1 /jobs/2 /jobs/3 /jobs/1/edit /jobs/new /people"
     var too_wide = List<Text>()
     for address in screens.words() {
       tab.visit(address)

@@ -1,9 +1,10 @@
 // Helping on someone else's job.
-import server/scenarios { TestClient, kill, start }
+import test_tabs { css }
+import server/scenarios { TestClient, becomes_true, kill, start }
 import ./activity
 import ./board
 import ./details
-import ./fixtures { Lag, Team, act, new_team, only_winner, race, row_for, step_call }
+import ./fixtures { Lag, Team, act, new_team, only_winner, race, rename, row_for, step_call }
 import ./job { Step }
 import ./main { play }
 import ./paths
@@ -201,5 +202,50 @@ test "help never stops the holder's press, and none is added after it" (lags: [L
     events = team.rafiq.send(Server.activity.recent(1, none)).events
     expect events[0].person == "rafiq"
       and events.size == 3 + replies.count(reply => reply.status() == 200)
+  })
+}
+
+// ## The screens
+
+test "a job's screen has Help and Stop helping, and shows everyone its holder and then its helpers"
+    with test_tabs {
+  play(() => {
+    (team, karim, _) = team_at_school()
+    tab = karim.open_tab("/jobs/2")
+    expect tab.texts(css("main > header button")) == ["Help"] and tab.count(css(".helpers")) == 0
+    tab.click("Help on School span")
+    expect tab.texts(css("main > header button")) == ["Stop helping"]
+    team.salma.open_tab("/jobs/2").click("Help on School span")
+    kill()
+    start([])
+    for member in [karim, team.salma, team.rafiq, team.nasrin, team.foreman] {
+      seen = member.open_tab("/jobs/2")
+      expect seen.texts(css("hgroup p"))
+        == ["Cable span · job 2 · about 4 h · rafiq", "Helped by karim and salma"]
+      expect seen.texts(css(".events p"))[0] == "salma began helping on School span"
+    }
+
+    tab.click("Stop helping on School span")
+    expect tab.is_visible("Helped by salma")
+    expect tab.texts(css(".events p"))[0] == "karim stopped helping on School span"
+    tab.click("Help on School span")
+    rename(team.salma, "Salma Begum")
+    expect becomes_true(15s, () => tab.is_visible("Helped by Salma Begum and karim"))
+    act(team.rafiq, :finish, 2)
+    expect becomes_true(15s, () => tab.count(css("main > header button")) == 0)
+    expect tab.is_visible("Helped by Salma Begum and karim")
+  })
+}
+
+test "a press goes through though someone began helping while the screen was open" with test_tabs {
+  play(() => {
+    (team, karim, _) = team_at_school()
+    (holder, helper) = (team.rafiq.open_tab("/jobs/2"), karim.open_tab("/jobs/2"))
+    for tab in [holder, helper] { tab.hide() }
+    act(team.salma, :help, 2)
+    for tab in [holder, helper] { tab.show() }
+    helper.click("Help on School span")
+    holder.click("Finish School span")
+    expect row_for(karim, 2).status is :finished and team.helpers() == ["salma", "karim"]
   })
 }

@@ -11,7 +11,7 @@ import ../../src/phones
 import ./event_list { EventList }
 import ./job_parts { KindIcon, StatusBadge, in_homes, in_hours }
 import ./layout { Field, Shell }
-import ./step_buttons { ReopenButton, StepButtons }
+import ./step_buttons { HelpButton, ReopenButton, StepButtons }
 
 view JobScreen(id: JobId, edit before: Int? = none) at "/jobs/{id}" in Shell {
   live job = await Server.details.of_job(id)
@@ -26,8 +26,12 @@ view JobScreen(id: JobId, edit before: Int? = none) at "/jobs/{id}" in Shell {
         "{@row.kind.label} · job {id} · about {in_hours(@row.hours)}"
         if not @row.worker.is_empty() { " · {@row.worker}" }
       </p>
+      if not @job.helpers.is_empty() {
+        <p class="helpers">"Helped by {locale.list(@job.helpers)}"</p>
+      }
     </hgroup>
     <StepButtons row={@row}/>
+    if @row.steps.has(:help) { <HelpButton row={@row}/> }
     if @row.steps.has(:reopen) { <ReopenButton row={@row} homes={@job.homes}/> }
     if @job.may_plan {
       <a class="button" href="/jobs/{id}/edit">"Edit"</a>

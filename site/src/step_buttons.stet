@@ -41,6 +41,14 @@ pub view StepButtons(row: JobRow, on.ask: Bool) {
         "Hand back"
       </button>
     }
+    if row.steps.has(:stop_helping) {
+      <button
+        aria-label="Stop helping on {row.name}"
+        on.click={await Server.work.stop_helping(@decision.seen)}
+      >
+        "Stop helping"
+      </button>
+    }
     if row.steps.has(:resume) {
       <button
         aria-label="Not finished: {row.name}"
@@ -77,6 +85,15 @@ pub view StepButtons(row: JobRow, on.ask: Bool) {
       </ReasonDialog>
     }
   </div>
+}
+
+// This is only on the job's own screen, which shows who is helping already.
+pub view HelpButton(row: JobRow) {
+  live decision = calls.deciding_on(row.version)
+
+  <button aria-label="Help on {row.name}" on.click={await Server.work.help(@decision.seen)}>
+    "Help"
+  </button>
 }
 
 // `homes` are those that the job feeds.
