@@ -15,8 +15,15 @@ pub data Suggestion { row: JobRow, rank: Int?, is_in_order: Bool }
 // `lights` is how many homes become ready if this job alone passes.
 pub data Inspection { row: JobRow, lights: Int, is_in_order: Bool }
 
-pub data Wiring { in_hand: List<JobRow>, finished: List<JobRow>, suggested: List<Suggestion> }
-pub type Agenda = wiring(Wiring) | inspecting(List<Inspection>)
+pub data Wiring {
+  in_hand: List<JobRow>,
+  helping: List<JobRow>,
+  finished: List<JobRow>,
+  suggested: List<Suggestion>,
+}
+
+// An inspector may still be helping on a job from when they were in the crew.
+pub type Agenda = wiring(Wiring) | inspecting(queue: List<Inspection>, helping: List<JobRow>)
 
 const suggestion_count = 8
 
@@ -27,10 +34,14 @@ export query mine(user: User, db: State) -> Agenda {
   whole = Village(db.all_jobs(caller))
   rows = jobs.all_rows(db, caller, whole)
   order_jobs = Set.of(progress.of_order(db, caller, whole)?.jobs else [])
-  if caller.inspects() { return :inspecting(inspections(whole, rows, order_jobs)) }
+  helping = offering(rows, :stop_helping)
+  if caller.inspects() {
+    return :inspecting(inspections(whole, rows, order_jobs), helping)
+  }
 
   :wiring(Wiring {
     in_hand: offering(rows, :finish),
+    helping,
     finished: offering(rows, :resume),
     suggested: suggestions(whole, rows, order_jobs),
   })

@@ -1,6 +1,7 @@
 // Helping on someone else's job.
 import test_tabs { css }
 import server/scenarios { TestClient, becomes_true, kill, start }
+import ../share/plans { Plan }
 import ./activity
 import ./board
 import ./details
@@ -247,5 +248,51 @@ test "a press goes through though someone began helping while the screen was ope
     helper.click("Help on School span")
     holder.click("Finish School span")
     expect row_for(karim, 2).status is :finished and team.helpers() == ["salma", "karim"]
+  })
+}
+
+test "My work has a job under Helping with just while it's claimed, and only its holder has it in hand"
+    with test_tabs {
+  play(() => {
+    (team, karim, _) = team_at_school()
+    for member in [karim, team.salma] { act(member, :help, 2) }
+    kill()
+    start([])
+    (his, hers, holder) =
+      (karim.open_tab("/work"), team.salma.open_tab("/work"), team.rafiq.open_tab("/work"))
+    for tab in [his, hers] {
+      expect tab.is_visible("Helping with") and tab.texts(css(".helping a")) == ["School span"]
+      expect tab.texts(css(".helping small")) == ["4 h · from Bazar pole · rafiq"]
+      expect tab.texts(css(".helping button")) == ["Stop helping"]
+        and tab.texts(css(".in-hand a")) == []
+    }
+
+    expect holder.texts(css(".in-hand a")) == ["School span"]
+      and not holder.is_visible("Helping with")
+    his.click("Stop helping on School span")
+    expect not his.is_visible("Helping with") and team.helpers() == ["salma"]
+
+    holder.click("Finish School span")
+    expect becomes_true(15s, () => not hers.is_visible("Helping with"))
+    expect not hers.is_visible("Waiting for the inspector")
+    act(team.nasrin, :send_back, 2)
+    expect becomes_true(15s, () => hers.texts(css(".helping a")) == ["School span"])
+  })
+}
+
+test "Helping with is in the drawing's order, even for someone who has become an inspector"
+    with test_tabs {
+  play(() => {
+    (team, karim, karim_id) = team_at_school()
+    team.add(:home, "Eshita", 2.0, 2)
+    team.replan(4, plan => Plan { ..plan, feeder: none })
+    for id in [4, 5] { act(team.salma, :claim_job, id) }
+    for id in [5, 4, 2] { act(karim, :help, id) }
+    team.foreman.send(Server.people.set_role(karim_id, each(:crew, :inspector)))
+    tab = karim.open_tab("/work")
+    expect tab.texts(css(".helping a")) == ["School span", "Eshita", "Dulal"]
+    tab.click("Stop helping on Eshita")
+    expect tab.texts(css(".helping small"))
+      == ["4 h · from Bazar pole · rafiq", "1 h · from Supply · salma"]
   })
 }

@@ -385,7 +385,7 @@ fn Pair.compare_order(self, person: Person) {
 
       expect wiring.suggested.size == min(8, model.tasks.count((_, task) => task.progress is :open))
     }
-    :inspecting(queue) => for i, it in queue {
+    :inspecting(queue, _) => for i, it in queue {
       expect it.is_in_order == (i < to_inspect.size) and it.is_in_order == to_inspect.has(it.row.id)
     }
   }
@@ -426,7 +426,17 @@ fn Pair.compare_screens_of(self, person: Person) {
     @compare_history(person, id)
   }
 
-  if client.send(Server.agenda.mine()) is :inspecting(queue) {
+  mine = client.send(Server.agenda.mine())
+  helping = match mine {
+    :wiring(wiring) => wiring.helping
+    :inspecting(_, rows) => rows
+  }
+
+  expect helping.map(row => row.id) == model.as_drawn(model.tasks.keys()).filter(id => {
+    model.tasks.get(id) is some(task) and task.progress is :claimed and task.helpers.has(person)
+  })
+
+  if mine is :inspecting(queue, _) {
     expect queue.size == model.tasks.count((_, task) => task.progress is :finished)
     for inspection in queue { expect inspection.lights == model.gain([inspection.row.id]) }
   }

@@ -1,6 +1,7 @@
 // One person's own list for the day, beside what everyone has been doing.
 import ../../src/activity
 import ../../src/agenda { Inspection, Suggestion, Wiring }
+import ../../src/jobs { JobRow }
 import ./event_list { EventList }
 import ./job_line { JobLine }
 import ./job_parts { in_homes }
@@ -16,7 +17,10 @@ view WorkScreen(edit before: Int? = none) at "/work" in Shell {
     <div class="wide stack agenda">
       match @mine {
         :wiring(wiring) => <WiringLists wiring={wiring}/>
-        :inspecting(queue) => <InspectionQueue queue={queue}/>
+        :inspecting(queue, helping) => {
+          <InspectionQueue queue={queue}/>
+          <HelpingList rows={helping}/>
+        }
       }
     </div>
     <section>
@@ -35,6 +39,7 @@ view WiringLists(wiring: Wiring) {
       for row in wiring.in_hand { <JobLine row={row}/> }
     </ul>
   </section>
+  <HelpingList rows={wiring.helping}/>
   <section class="card suggested">
     <h2>"Worth claiming next"</h2>
     if wiring.suggested.is_empty() { <p class="muted">"There's nothing to claim."</p> }
@@ -49,6 +54,17 @@ view WiringLists(wiring: Wiring) {
       <h2>"Waiting for the inspector"</h2>
       <ul class="list">
         for row in wiring.finished { <JobLine row={row}/> }
+      </ul>
+    </section>
+  }
+}
+
+view HelpingList(rows: List<JobRow>) {
+  if not rows.is_empty() {
+    <section class="card helping">
+      <h2>"Helping with"</h2>
+      <ul class="list">
+        for row in rows { <JobLine row={row}/> }
       </ul>
     </section>
   }
