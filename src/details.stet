@@ -38,7 +38,7 @@ export query of_job(user: User, db: State, id: JobId) -> Details {
     row: jobs.row_at(db, caller, whole, place),
     plan: saved.plan,
     phone: db.phone_of(caller, id),
-    helpers: saved.helpers.map(helper => account.name_of(db, helper)),
+    helpers: account.names_of(db, saved.helpers),
     route: jobs.rows_at(db, caller, whole, whole.lines.route_to(place)),
     homes: homes_fed_by(db, caller, whole, place),
     may_plan: caller.may_plan(),

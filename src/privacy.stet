@@ -89,8 +89,9 @@ pub fn hidden_number_changes_no_reply(
   db.set_phone(foreman, id, phone) catch _ { return proof_only(true) }
   after = outcome_of(user, db, asked)
 
-  // Taking the queries about the work order apart from the rest keeps the search short.
+  // Taking the queries a few at a time keeps the search short.
   prove if asked is :draft(_) | :order { identical(before, after) }
   prove if asked is :agenda | :board(_) { identical(before, after) }
+  prove if asked is :details(_) { may_see(user, db, id) or identical(before, after) }
   proof_only(may_see(user, db, id) or identical(before, after))
 }

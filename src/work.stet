@@ -1,7 +1,7 @@
 // The steps that the crew and the inspectors take. Each names the job as they saw it.
 import calls { Seen }
 import server/backend { Now, User }
-import ../share/plans { JobVersion, Reason }
+import ../share/plans { JobId, JobVersion, Reason }
 import ./job { Stage, Step }
 import ./readiness
 import ./roles
@@ -74,12 +74,19 @@ export mutation reopen(
 
 export mutation help(user: User, now: Now, edit db: State, seen: Seen<JobVersion>) {
   claim succeeds == is_valid(old db, user, seen, :help)
+  claim if succeeds { helpers_of(db, seen) == helpers_of(old db, seen) + [user.id] }
+  claim if succeeds { leaves_work_alone(old db, db) }
 
   decide(user, now, edit db, seen, :help)
 }
 
 export mutation stop_helping(user: User, now: Now, edit db: State, seen: Seen<JobVersion>) {
   claim succeeds == is_valid(old db, user, seen, :stop_helping)
+  claim if succeeds {
+    helpers_of(db, seen) == helpers_of(old db, seen).filter(helper => helper != user.id)
+  }
+
+  claim if succeeds { leaves_work_alone(old db, db) }
 
   decide(user, now, edit db, seen, :stop_helping)
 }
@@ -93,6 +100,19 @@ spec fn is_valid(db: State, user: User, seen: Seen<JobVersion>, step: Step) -> B
 
 spec fn stage_of(db: State, seen: Seen<JobVersion>) -> Stage? {
   db.saved_jobs().get(seen.value.id)?.stage
+}
+
+spec fn helpers_of(db: State, seen: Seen<JobVersion>) -> [Text] {
+  db.saved_jobs().get(seen.value.id)?.helpers else []
+}
+
+// Whether the order, and every job's plan and stage, are as they were. The paths, the order's
+// progress and readiness are all worked out from those.
+spec fn leaves_work_alone(before: State, after: State) -> Bool {
+  (was, now) = (before.saved_jobs(), after.saved_jobs())
+  after.saved_order() == before.saved_order() and every id: JobId {
+    now.get(id)?.plan == was.get(id)?.plan and now.get(id)?.stage == was.get(id)?.stage
+  }
 }
 
 fn decide(
