@@ -1,9 +1,10 @@
 #!/usr/bin/env python3
-"""Lists 2,000 jobs through the built server, restarts it, and checks each screen's figures and its drafts."""
+"""Lists 2,000 jobs through the built server, restarts it, and checks each screen's figures, its drafts and helping."""
 import contextlib
 import http.client
 import json
 import os
+import re
 import subprocess
 import tempfile
 import time
@@ -37,8 +38,9 @@ def timed(export, **arguments):
 
 
 @contextlib.contextmanager
-def server(folder, **settings):
-    process = subprocess.Popen([os.environ["PROGRAM"]], env={**os.environ, "DATA": folder, **settings})
+def server(folder, log=None, **settings):
+    environment = {**os.environ, "DATA": folder, **settings}
+    process = subprocess.Popen([os.environ["PROGRAM"]], env=environment, stdout=log, stderr=log)
     try:
         for _ in range(300):
             with contextlib.suppress(ConnectionError):
@@ -106,10 +108,38 @@ def check_order():
     assert [it["row"]["id"] for it in wiring["suggested"]] == [1, 2, 3, 4, 5, 6, 7, 8]
 
 
-with tempfile.TemporaryDirectory() as data:
+def invite(email, log):
+    call("people/invite", name="Salma", email=email, role="crew")
+    for _ in range(300):
+        with open(log.name) as printed:
+            if link := re.search(r"http://\S+#([\w.~-]+)", printed.read()):
+                return call("reset/set_password", code=link[1], password=PASSWORD)
+        time.sleep(0.1)
+    raise AssertionError("no invitation was printed")
+
+
+def check_helping(log):
+    for row in call("jobs/list")["rows"]:
+        call("work/claim_job", seen=row["version"])
+    invite("salma@example.com", log)
+    call("account/sign_in", email="salma@example.com", password=PASSWORD)
+    rows = call("jobs/list")["rows"]
+    for row in reversed(rows):
+        call("work/help", seen=row["version"])
+    assert timed("details/of_job", id=2000)["helpers"] == ["Salma"]
+
+    timed("work/stop_helping", seen=rows[0]["version"])
+    helping = timed("agenda/mine")["wiring"]["helping"]
+    assert [(row["id"], row["worker"]) for row in helping] == [(n, "Foreman") for n in range(2, 2001)]
+    assert float(timed("board/overview", chosen=None)["totals"]["hours_left"]) == 4000
+
+
+with tempfile.TemporaryDirectory() as data, tempfile.NamedTemporaryFile() as mail:
     with server(data, ADMIN_EMAIL=EMAIL, ADMIN_PASSWORD=PASSWORD):
         call("account/sign_in", email=EMAIL, password=PASSWORD)
         list_village()
     with server(data):
         check_screens()
         check_order()
+    with server(data, log=mail, SMTP="log"):
+        check_helping(mail)
