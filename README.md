@@ -1,6 +1,6 @@
 # Next Homes to Light
 
-A work board for a village wiring crew. The foreman lists poles, cable spans and house wiring, each with its hours and the job that feeds it. The crew claim and finish jobs, and an inspector passes them or sends them back. The board draws the lines from the supply, marks the homes that are wired but cut off, and recommends the path that lights the most homes for each hour of work left. The foreman can also give the crew a work order, for the most homes that their hours can light.
+A work board for a village wiring crew. The foreman lists poles, cable spans and house wiring, each with its hours and the job that feeds it. The crew claim and finish jobs, and help on each other's, and an inspector passes them or sends them back. The board draws the lines from the supply, marks the homes that are wired but cut off, and recommends the path that lights the most homes for each hour of work left. The foreman can also give the crew a work order, for the most homes that their hours can light.
 
     ADMIN_EMAIL=you@example.com ADMIN_PASSWORD=… stet run --watch
 
@@ -12,8 +12,10 @@ NOTES.md has the rules and the open questions. Start reading at src/state.stet f
 The proofs are about the server, and about calls that return. They take the word of Stet's store and sign-in code.
 
 For every mutation, including any that's added later:
-- No account passes a job that it has ever claimed. Nothing stops a foreman from giving one person two accounts.
+- No account passes a job that it has ever claimed or helped on. Nothing stops a foreman from giving one person two accounts.
 - Each step is taken in order, by someone in the right role. Only the foreman changes the list of jobs or a phone number.
+- People start and stop only their own help, and only while the job is claimed. Only the crew and the foreman start, and each joins the end of the list. Otherwise the list stays as it is until the job is open again, and then it's empty. A job's holder is never among its helpers.
+- Starting or stopping help changes no job's plan, stage or holder, no other job, no work order and no home's readiness.
 - Reopening a job takes readiness from exactly the homes that it feeds, and changes neither its plan nor any other job.
 - Only a pass or a reopening changes which homes are ready, so no edit to the list can. A home is known here by its job's number, and the foreman can still change its name.
 - A job's feeder is the supply, or a pole or a span on the list. A job is only ever given a feeder that leads back to the supply. Finished or passed work keeps its feeder and its kind.
@@ -22,7 +24,7 @@ For every mutation, including any that's added later:
 - Only the foreman issues or ends a work order, and that changes no job and adds no line to the history. What was issued is never edited, and a new order replaces it under a new number.
 
 For the mutations and queries that there are today:
-- Each of the seven steps is accepted exactly when that person may take it and saw the job as it is now, and it leaves that job at the right stage. Reopen takes readiness from just the homes of the job that was asked for.
+- Each of the nine steps is accepted exactly when that person may take it and saw the job as it is now, apart from who is helping. It leaves that job at the right stage. Help adds the caller to its helpers, and Stop helping takes just them off. Reopen takes readiness from just the homes of the job that was asked for.
 - For the board's drawing, the table of jobs and a job's screen, a home is sent as Ready exactly when its own wiring and every saved job back to the supply have passed, and as Cut off exactly when its own has and one of the others hasn't. The board and the table have every job once, and the board's counts of ready and cut-off homes agree with its marks. A job's screen lists just the homes that it feeds.
 - The board recommends a path until every home is ready. Its hours and its number of homes are right, and no path from the supply, listed or not, gains more homes for each hour.
 - Only the foreman gets a draft. It stays within its hours, has every promised home that isn't ready, and needs no job that was left out. No other such choice has more homes, or as many for fewer hours. Its hours used and spare are right. When there's no draft, the reason that's given is true, and so are the home and job that it names or the hours that it asks for.
@@ -48,14 +50,15 @@ For every network, in the function that drafts an order:
 src/routes.tests compares the server with a plain model of NOTES.md, on generated actions. That and the other tests cover:
 - That a valid addition, edit, removal or phone number is accepted and saved as it was given, that those who may see a number do, and that the reason which is saved is the one that was typed.
 - The other statuses and totals, the history as it's listed, with its pages and the names that it shows, My work, each path's title and rate, which jobs and homes the board marks for a path, and the way from the ranking to the rest of the Paths screen.
+- The helpers' names on a job's screen, "Helping with", and that the paths are the same after someone helps.
 - That a tie between drafts goes to the first home in the drawing. src/drafting.tests compares drafts with a search of every set of homes.
 - That a draft which hasn't changed can be issued, the name that's shown for its issuer, and the lists of homes and jobs that are made from a draft or an order for its screen.
 - The order of the drawing, and all that the page does with the server's answers.
 - That visitors see nothing, and that only the foreman lets people in and gives out roles.
 - That no mutation's reply gives away a phone number, to the rest of the crew or to someone who once held the job.
 - Edits from screens that are out of date, lost replies, crashes and restarts.
-- People acting at once. The gate runs each of five races about 200 times, with the callers arriving at different moments.
-- A village of 2,000 jobs, whose board took the server 0.04 s, and whose Paths screen took 0.2 s. A draft took the server at most 0.05 s, whatever the hours, and one of all 2,000 jobs was on the screen in 0.4 s. Those times grow with the square of the number of jobs. So does a draft's memory, which would pass a request's limit of 256 MiB at about 11,000 unlit homes. It worked with 10,000.
+- People acting at once. The gate runs each of seven races about 200 times, with the callers arriving at different moments.
+- A village of 2,000 jobs, whose board took the server 0.04 s, and whose Paths screen took 0.2 s. My work took 0.04 s for someone who was helping on nearly all of them. A draft took the server at most 0.05 s, whatever the hours, and one of all 2,000 jobs was on the screen in 0.4 s. Those times grow with the square of the number of jobs. So does a draft's memory, which would pass a request's limit of 256 MiB at about 11,000 unlit homes. It worked with 10,000.
 
 ## Stet's parts
 The page uses the look, data_table, zoomable, dialog, toasts, tabs, menus, combobox's MultiSelect, relative_time, avatar and icons. It leaves these:
