@@ -43,6 +43,7 @@ For every network, in the function that drafts an order:
 ## What's checked as it runs
 - That the walk which orders the jobs gives each a place, once and after its feeder. If it didn't, the query would fail, and show no wrong mark.
 - That in the drawing's order each job is followed by all that it feeds, which a draft relies on. If it weren't, drafting would fail, and give no wrong draft.
+- That whoever claims a job or starts helping on it is counted among those who worked on it, which the proof about passing relies on. If they weren't, the step would fail, and save nothing.
 - That only the foreman sets someone else's name.
 - The rules about feeders, on rows that another release saved. The other rules are about changes, and say nothing of such rows.
 
