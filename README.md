@@ -9,29 +9,30 @@ Open http://127.0.0.1:8081, and sign in with those as the foreman. Others join, 
 NOTES.md has the rules and the open questions. Start reading at src/state.stet for the data and its rules, src/access.stet for who may do what, src/readiness.stet for what makes a home ready, src/network.stet and src/ranking.stet for the sums, and src/drafting.stet and src/progress.stet for the work order. The screens are in site/src/.
 
 ## What's proved
-The proofs are about the server, and about calls that return. They take the word of Stet's store and sign-in code.
+The proofs are about the server, and about calls that return. They take the word of Stet's store and sign-in code. What the page does with the server's answers is only tested, and it may stop a press that the server would accept.
 
-For every mutation, including any that's added later:
+For every change that the server saves, even by code that's added later:
 - No account passes a job that it has ever claimed or helped on. Nothing stops a foreman from giving one person two accounts.
 - Each step is taken in order, by someone in the right role. Only the foreman changes the list of jobs or a phone number.
-- People start and stop only their own help, and only while the job is claimed. Only the crew and the foreman start, and each joins the end of the list. Otherwise the list stays as it is until the job is open again, and then it's empty. A job's holder is never among its helpers.
+- People start and stop only their own help, and only while the job is claimed. Only the crew and the foreman start, and each joins the end of the list. Otherwise the list stays as it is until the job is open again. Clearing it then isn't proved, but is checked on every call.
 - Starting or stopping help changes no job's plan, stage or holder, no other job, no work order and no home's readiness.
 - Reopening a job takes readiness from exactly the homes that it feeds, and changes neither its plan nor any other job.
 - Only a pass or a reopening changes which homes are ready, so no edit to the list can. A home is known here by its job's number, and the foreman can still change its name.
 - A job's feeder is the supply, or a pole or a span on the list. A job is only ever given a feeder that leads back to the supply. Finished or passed work keeps its feeder and its kind.
 - A job is removed only while it's open and feeds nothing, and its number is never used again.
-- Every change to a job adds one line to the history, and no line is ever changed. The line has its maker and what they were called then, the time, the job's name and what happened, with a reason just when the job was sent back or reopened. No other line is added.
+- Every change to a job adds one line to the history, but changing a phone number adds none. The line says what happened, to which job, when, and who did it, under the name that they had then. It has a reason just when the job was sent back or reopened. No other line is added, and none is ever changed.
 - Only the foreman issues or ends a work order, and that changes no job and adds no line to the history. What was issued is never edited, and a new order replaces it under a new number.
 
-For the mutations and queries that there are today:
-- Each of the nine steps is accepted exactly when that person may take it and saw the job as it is now, apart from who is helping. It leaves that job at the right stage. Help adds the caller to its helpers, and Stop helping takes just them off. Reopen takes readiness from just the homes of the job that was asked for.
-- For the board's drawing, the table of jobs and a job's screen, a home is sent as Ready exactly when its own wiring and every saved job back to the supply have passed, and as Cut off exactly when its own has and one of the others hasn't. The board and the table have every job once, and the board's counts of ready and cut-off homes agree with its marks. A job's screen lists just the homes that it feeds.
-- The board recommends a path until every home is ready. Its hours and its number of homes are right, and no path from the supply, listed or not, gains more homes for each hour.
+For what the server does today:
+- The server accepts a step, such as Claim, Finish or Pass, exactly when that person may take it and saw the job as it is now, apart from who is helping. The step leaves that job at the right stage. Help adds the caller to its helpers, and Stop helping takes just them off. Reopen takes readiness from just the homes of the job that was asked for.
+- A home is marked Ready exactly when its own wiring and every job back to the supply have passed. It's marked Cut off exactly when its own wiring has passed and one of those jobs hasn't. That holds for the board's drawing, the table of jobs and a job's screen.
+- The board and the table have every job once, and the board's counts of ready and cut-off homes agree with its marks. A job's screen lists just the homes that it feeds.
+- The board recommends a path until every home is ready. Its hours and its number of homes are right, and no other path gains more homes for each hour. A path runs from the supply to one job, so it includes the wiring of one house at most. Wiring several houses on one line can beat it, and only a work order's draft looks for that.
 - Only the foreman gets a draft. It stays within its hours, has every promised home that isn't ready, and needs no job that was left out. No other such choice has more homes, or as many for fewer hours. Its hours used and spare are right. When there's no draft, the reason that's given is true, and so are the home and job that it names or the hours that it asks for.
 - An order is issued only if the homes and hours that the foreman saw are still those of such a draft. It's saved with those homes, the hours given, the issuer's account and the time. End is accepted exactly when the foreman names the current order.
 - On the board and on its own screen, an order counts just those of its homes that are on the list as houses. It counts one as ready by the same rule as the board's marks, and is done exactly when they all are. Its jobs are just those from the supply to its homes that haven't passed, and its hours are what's left of them.
 - Every query about the village refuses someone who is waiting.
-- Setting, changing or clearing a household's phone number makes no difference to what any query about the village tells someone who may not see it, even in a refusal. src/privacy.stet lists those queries, and a new one has to be added there. One function alone can read a number, and it gives that only to the foreman, an inspector or the job's holder.
+- Setting, changing or clearing a household's phone number makes no difference to what any query about the village tells someone who may not see it, even in a refusal. src/privacy.stet lists those queries, and a new one has to be added there. One function alone can read a number, and it gives that only to the foreman, an inspector or the job's holder. Any of the crew can become the holder of an open job by claiming it.
 
 For every network, in the functions that rank its paths:
 - A path is listed just if its last job gains a home, and only once. Each has the right jobs, hours and homes. They're in order of homes for each hour, with ties as NOTES.md has them.
@@ -44,6 +45,7 @@ For every network, in the function that drafts an order:
 - That the walk which orders the jobs gives each a place, once and after its feeder. If it didn't, the query would fail, and show no wrong mark.
 - That in the drawing's order each job is followed by all that it feeds, which a draft relies on. If it weren't, drafting would fail, and give no wrong draft.
 - That whoever claims a job or starts helping on it is counted among those who worked on it, which the proof about passing relies on. If they weren't, the step would fail, and save nothing.
+- That a job which is handed back or reopened has no helpers left, and that a job's holder is never among its helpers. Otherwise the step would fail, and save nothing.
 - That only the foreman sets someone else's name.
 - The rules about feeders, on rows that another release saved. The other rules are about changes, and say nothing of such rows.
 
@@ -51,6 +53,7 @@ For every network, in the function that drafts an order:
 src/routes.tests compares the server with a plain model of NOTES.md, on generated actions. That and the other tests cover:
 - That a valid addition, edit, removal or phone number is accepted and saved as it was given, that those who may see a number do, and that the reason which is saved is the one that was typed.
 - The other statuses and totals, the history as it's listed, with its pages and the names that it shows, My work, each path's title and rate, which jobs and homes the board marks for a path, and the way from the ranking to the rest of the Paths screen.
+- The jobs that a cut-off home is said to be waiting for.
 - The helpers' names on a job's screen, "Helping with", and that the paths are the same after someone helps.
 - That a tie between drafts goes to the first home in the drawing. src/drafting.tests compares drafts with a search of every set of homes.
 - That a draft which hasn't changed can be issued, the name that's shown for its issuer, and the lists of homes and jobs that are made from a draft or an order for its screen.
