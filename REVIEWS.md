@@ -30,3 +30,48 @@ These look deliberate, but each could hurt someone. I tried each.
 - Odd input: hours such as "1,5", "২" and "9,999", Bangla names, a blank phone number, and pages of a table that don't exist.
 - Accounts: joining when already invited, inviting a member, withdrawing one, and restarting with a member's address as ADMIN_EMAIL.
 - Pictures of the board, a job, Paths and People on a phone, and of a board of 400 jobs. This machine's browser drew Bangla as empty boxes, so I couldn't judge how Bangla names look.
+
+## 2027-01-09, a second review, at 13f5b28
+Two new bugs, both in the foreman's forms, and another way to meet the bug above, which is still there. I found nothing wrong in the server. Give each indented line to `stet eval src/main.stet`.
+
+### Bugs
+**1. On a slow connection, Add jobs offers the wrong feeder, so a home can be marked Ready before its pole is built.**
+- Input: every request takes a second. On Add jobs, the foreman adds Bazar pole, the house Amena, and then Lane pole. While Lane pole is being saved, they type the next name, Jamal. They wait for "Added Lane pole as job 3", press Add job, and go on to add Kamal.
+- The right answer: Jamal and Kamal are fed from Lane pole. The screen says "Each pole or span that you add is offered as the next job's feeder", and that's what happens if the name is typed after the reply.
+- What it did: the form kept "Jamal", but offered Bazar pole, with no warning, and both houses were saved under that. Once Bazar pole and Jamal had passed, Jamal was Ready while Lane pole was still open. It should have been Cut off. The Fed from field does show Bazar pole, so only a foreman who checks it each time would notice.
+- The kind can be wrong too. After Bazar pole and Lane span, a "Lane pole" that was typed early was saved as a house on Bazar pole.
+
+I saw both in Chromium, against the built server. This should print `"Lane pole"`, and prints `"Bazar pole"`.
+
+    team = team_at_work(); tab = team.foreman.open_tab("/jobs/new?from=1"); tab.type("Name", "Lane pole"); tab.type("Estimated hours", "3"); tab.set_network(:late_request(2s)); tab.click("Add job"); tab.type("Name", "Jamal"); wait(10s); tab.type("Estimated hours", "2"); tab.click("Add job"); wait(10s); fixtures.row_for(team.foreman, 15).feeder_name
+
+**2. A draft ignores a promised home or a left-out job that's typed in but not picked, and doesn't say so.**
+- Input: the foreman enters 7 hours, types "School span" under "Jobs to leave out", whose hint is "Name or number", and presses Draft and then Issue. They don't pick it from the list or press Enter.
+- The right answer: an order for Babul and Ghat pole, as when it's picked, or else a message that it hasn't been picked. NOTES.md says that a draft keeps to its promises and the jobs left out, and the form looks filled in.
+- What it did: it drafted and issued an order to build School span, while the field still read "School span". In the same way, "Clinic" under "Promised homes" gave a draft without the clinic, in Chromium. Leaving the field by Tab doesn't pick it either.
+
+This should have no School span, and prints `["School span", "Ghat pole"]`.
+
+    team = team_at_work(); tab = team.foreman.open_tab("/order"); tab.type("Crew's hours", "7"); tab.type("Jobs to leave out", "School span"); tab.click("Draft"); wait(2s); tab.click("Issue this order"); wait(2s); tab.texts(test_tabs.css(".issued .to-build a"))
+
+**3. The first review's bug isn't only about helping: Claim is refused after one's own Reopen.**
+- Input: the foreman has Babul's screen open while it's claimed, finished and passed. They reopen it there, and then press Claim. Nobody has done anything in between.
+- The right answer: they hold it, since the latest change was their own.
+- What it did: it said "this has changed since you opened it". A second press worked.
+
+This should print `"Foreman"`, and prints `""`.
+
+    team = team_at_work(); tab = team.foreman.open_tab("/jobs/3"); wait(2s); team.complete(3); wait(5s); tab.click("Reopen Babul"); tab.type("What's wrong?", "Storm"); tab.click("Reopen"); wait(5s); tab.click("Claim Babul"); wait(5s); fixtures.row_for(team.foreman, 3).worker
+
+### For the owner to decide
+- **Looking at a job from a draft loses the draft.** After a press on one of its jobs and then Back, the hours and the promised homes are empty, and have to be entered again.
+- **Sorting Paths by the most homes an hour puts the best path last,** if that one only needs inspecting. The screen's usual order is right.
+
+### What I tried
+- Upgrades: data from the builds of 15d8a67, da6d22c and 2aeffca, taken through each in turn, and from the first and the last straight to today's. Jobs, totals, paths, a phone number, sessions and an order were kept, and Help worked on an old claim. Going back a release is refused with a reason.
+- Saved data: a second server on the same folder is refused, and so is a journal that's missing, empty or has a changed byte. One that's cut in half starts without what was cut, and warns only in the log.
+- Typing during a slow save in Add jobs, the phone form and Invite. A reason that's being written while its job is taken back or reopened, and a job that's removed under its screen.
+- In Chromium: a phone set to Bangla, with hours in Bangla digits, and names with markup, line breaks, NUL, emoji and right-to-left marks. Also Zoom to the path and a picker at 2,000 jobs, and an open screen whose user loses the job or is disabled.
+- Searching the table of jobs, inviting one address twice in different cases, a disabled person's invitation, and calls from another site, which were refused.
+- Thirty boards at once at 2,000 jobs took 0.3 s. At 10,000 jobs, the board took 1.1 s, a draft 0.3 s and Paths 5.7 s.
+- Not tried: `stet release` and its backup script, and real mail. This machine still has no Bangla font.
