@@ -1,19 +1,27 @@
 // Add jobs on a slow connection, where the foreman starts on the next job during a save.
+import test_server { NetworkMode }
 import test_tabs { BrowserTab }
 import server/scenarios { wait }
+import ../share/plans { Kind }
 import ./fixtures { Team, row_for, team_awaiting_orders }
 import ./main { play }
+import ./jobs
 
 with scenarios, test_tabs
 
-// Returns the foreman's tab, just after a press of Add job that takes two seconds to arrive.
-fn Team.start_adding(self, kind: Str, name: Str) -> BrowserTab {
+// Returns the foreman's tab, just after a press of Add job whose save hasn't ended.
+fn Team.start_adding(
+  self,
+  kind: Str,
+  name: Str,
+  network: NetworkMode = :late_request(2s),
+) -> BrowserTab {
   tab = @foreman.open_tab("/jobs/new?from=1")
   tab.click(kind)
   tab.type("Name", name)
   tab.type("Estimated hours", "3")
   tab.type("Note for the crew", "By the pond")
-  tab.set_network(:late_request(2s))
+  tab.set_network(network)
   tab.click("Add job")
   tab
 }
@@ -59,5 +67,74 @@ test "a kind and a feeder that are chosen during a save are kept" {
     tab.type("Fed from", "Ghat span (no. 10)")
     wait(3s)
     expect form_in(tab) == ["House wiring", "Kamal", "10", "", ""]
+  })
+}
+
+// ## Whatever is entered
+
+type Entry = kind(Kind) | name(Choice) | feeder(Choice) | hours(Choice) | note(Choice)
+type Entries = List<Entry> where it.size <= 5
+
+// What's entered can be just what was sent, which comparing the form with the job wouldn't notice.
+table Choice | name_text: Str | feeder_label: Str    | feeder: Str | hours: Str | note: Str {
+  as_sent    | "Lane"         | "Bazar pole (no. 1)" | "1"         | "3"        | "By the pond"
+  other      | "Jamal"        | "Ghat span (no. 10)" | "10"        | "1."       | "Tin roof"
+  blank      | ""             | "The supply"         | ""          | ""         | ""
+}
+
+// Makes an entry in the tab, and the same one in `expected`.
+fn enter(tab: BrowserTab, entry: Entry, edit expected: List<Text>) {
+  match entry {
+    :kind(kind) => expected[0] = kind.label
+    :name(choice) => expected[1] = choice.name_text
+    :feeder(choice) => expected[2] = choice.feeder
+    :hours(choice) => expected[3] = choice.hours
+    :note(choice) => expected[4] = choice.note
+  }
+
+  match entry {
+    :kind(kind) => tab.click(kind.label)
+    :name(choice) => tab.type("Name", choice.name_text)
+    :feeder(choice) => {
+      // A browser says nothing when the option that's picked is the one that was showing.
+      tab.type("Fed from", "School span (no. 5)")
+      tab.type("Fed from", choice.feeder_label)
+    }
+    :hours(choice) => tab.type("Estimated hours", choice.hours)
+    :note(choice) => tab.type("Note for the crew", choice.note)
+  }
+}
+
+fn offered_after(saved: Kind) -> List<Text> {
+  match saved {
+    :pole => ["House wiring", "", "13", "", ""]
+    :span => ["Pole", "", "13", "", ""]
+    :home => ["House wiring", "", "1", "3", ""]
+  }
+}
+
+type Trouble = late_request | late_reply | lost_request | offline
+
+test "the form ends up as if whatever was entered during a save had been entered after it" (
+  saved: Kind,
+  entries: Entries,
+  trouble: Trouble,
+) {
+  set_time_limit(2m)
+  play(() => {
+    team = team_awaiting_orders()
+    tab = team.start_adding(saved.label, "Lane", network: match trouble {
+      :late_request => :late_request(2s)
+      :late_reply => :late_reply(2s)
+      :lost_request => :lost_request(1)
+      :offline => :offline
+    })
+
+    is_saved = trouble != :offline
+    var expected = if is_saved { offered_after(saved) } else { form_in(tab) }
+    for entry in entries { enter(tab, entry, edit expected) }
+    wait(1m)
+    expect form_in(tab) == expected
+    expect team.foreman.send(Server.jobs.list()).rows.size == 12 + Int(is_saved)
   })
 }
