@@ -29,6 +29,7 @@ The work:
 - Only a pass or a reopening changes which homes are ready.
 - Every job leads back to the supply. No line runs in a loop. Only the supply, a pole or a span feeds a job, and never a house.
 - Work that's finished or passed can't be moved to another feeder or turned into another kind of job.
+- Typing in Add jobs during a save never changes the kind or the feeder that the next job is offered.
 - A job can be removed only while it's open and feeds nothing. Its number isn't used again.
 - Every change to a job is recorded under the name of whoever made it. The record says truly what happened, and is never changed.
 
@@ -55,6 +56,7 @@ The work order:
 - There's no limit on how many steps one person takes, and the history is kept for good.
 - Whoever finished a job can take that back until it's inspected.
 - Someone who is disabled or given another role keeps the jobs that they hold, until those are handed back. They stay listed as a helper too, and one who has become an inspector can still stop.
+- Pressing Add job selects the name, ready for the next one, and the form can be filled in during the save. A second press meanwhile is ignored. Once the job is saved, each field that was typed in or chosen from since the press keeps what it has, and the others show what they would have without that. Picking the feeder that's already showing doesn't count as choosing, since a browser doesn't report it. A save that fails leaves the form as it is.
 - If a job is finished while the foreman is editing it, the form puts back its kind and its feeder, and keeps the rest of the edit.
 - The screens are in English. Names and notes can be in any script, but a phone number has to be in the digits 0 to 9.
 

@@ -1,6 +1,6 @@
 // Add jobs on a slow connection, where the foreman starts on the next job during a save.
 import test_server { NetworkMode }
-import test_tabs { BrowserTab }
+import test_tabs { BrowserTab, css }
 import server/scenarios { wait }
 import ../share/plans { Kind }
 import ./fixtures { Team, row_for, team_awaiting_orders }
@@ -70,6 +70,52 @@ test "a kind and a feeder that are chosen during a save are kept" {
   })
 }
 
+test "keys that follow the press begin the next name, and the save doesn't move the focus" {
+  play(() => {
+    tab = team_awaiting_orders().start_adding("Pole", "Lane pole")
+    for key in ["J", "o"] { tab.press(key) }
+    tab.type("Estimated hours", "1")
+    wait(3s)
+    tab.press("2")
+    expect form_in(tab) == ["House wiring", "Jo", "13", "12", ""]
+  })
+}
+
+test "a second press during a save adds nothing, and forgets nothing that was typed" {
+  play(() => {
+    team = team_awaiting_orders()
+    tab = team.start_adding("Pole", "Lane pole")
+    tab.type("Name", "Jamal")
+    wait(1s)
+    tab.click("Add job")
+    wait(5s)
+    expect form_in(tab) == ["House wiring", "Jamal", "13", "", ""]
+    expect team.foreman.send(Server.jobs.list()).rows.size == 13
+  })
+}
+
+test "what was typed during one save isn't kept after the next" {
+  play(() => {
+    tab = team_awaiting_orders().start_adding("Pole", "Lane pole")
+    tab.type("Name", "Jamal")
+    tab.type("Estimated hours", "2")
+    wait(3s)
+    tab.click("Add job")
+    expect form_in(tab) == ["House wiring", "", "13", "2.0", ""]
+  })
+}
+
+test "a save that fails says so, and its job is still in the form after a reload" {
+  play(() => {
+    tab = team_awaiting_orders().start_adding("Cable span", "Lane span", network: :offline)
+    wait(1m)
+    expect tab.has_text(css("body"), "The server can't be reached.")
+    tab.set_network(:ok)
+    tab.reload()
+    expect form_in(tab) == ["Cable span", "Lane span", "1", "3", "By the pond"]
+  })
+}
+
 // ## Whatever is entered
 
 type Entry = kind(Kind) | name(Choice) | feeder(Choice) | hours(Choice) | note(Choice)
@@ -109,11 +155,11 @@ fn offered_after(saved: Kind) -> List<Text> {
   match saved {
     :pole => ["House wiring", "", "13", "", ""]
     :span => ["Pole", "", "13", "", ""]
-    :home => ["House wiring", "", "1", "3", ""]
+    :home => ["House wiring", "", "1", "3.0", ""]
   }
 }
 
-type Trouble = late_request | late_reply | lost_request | offline
+type Trouble = late_request | late_reply | lost_request | lost_reply | offline
 
 test "the form ends up as if whatever was entered during a save had been entered after it" (
   saved: Kind,
@@ -127,6 +173,7 @@ test "the form ends up as if whatever was entered during a save had been entered
       :late_request => :late_request(2s)
       :late_reply => :late_reply(2s)
       :lost_request => :lost_request(1)
+      :lost_reply => :lost_reply(1)
       :offline => :offline
     })
 
