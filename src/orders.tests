@@ -335,6 +335,41 @@ test "the draft follows the homes and jobs that are picked, or says why there's 
   })
 }
 
+fn asks_to_pick(tab: BrowserTab, field: Str) -> Bool {
+  tab.is_visible("“{field}” has a name that isn't picked. Pick it from the list, or clear it.")
+}
+
+test "there's no draft while a promised home is typed but not picked" with test_tabs {
+  play(() => {
+    tab = team_awaiting_orders().foreman.open_tab("/order")
+    tab.type("Crew's hours", "9")
+    tab.type("Promised homes", "Clinic")
+    tab.click("Draft")
+    expect tab.count(css(".draft")) == 0 and asks_to_pick(tab, "Promised homes")
+    expect tab.value("Promised homes") == "Clinic"
+    pick(tab, "Promised homes", "Clinic")
+    tab.click("Draft")
+    expect homes_shown(tab) == "Habib Gita Clinic" and tab.is_visible("9 h used, 0 h spare")
+  })
+}
+
+test "a draft that's showing can't be issued once a job to leave out is typed but not picked"
+    with test_tabs {
+  play(() => {
+    team = team_awaiting_orders()
+    tab = team.foreman.open_tab("/order")
+    draft_for(tab, "9")
+    expect homes_shown(tab) == "Habib Chandni Dulal Eshita Faruk"
+    tab.type("Jobs to leave out", "School span")
+    tab.press("tab")
+    expect not tab.is_visible("Issue this order") and asks_to_pick(tab, "Jobs to leave out")
+    pick(tab, "Jobs to leave out", "School span")
+    tab.click("Draft")
+    tab.click("Issue this order")
+    expect standing(team) == "0 of 3 ready, jobs 2 3 4, 6.0 left of 9.0"
+  })
+}
+
 test "the pickers offer the homes that aren't ready, and the jobs that haven't passed"
     with test_tabs {
   play(() => {
