@@ -423,3 +423,80 @@ test "an order and a draft with the longest names fit a phone" with test_tabs {
     expect tab.count(css(".draft .alert")) == 1 and not tab.overflows_horizontally(css("html"))
   })
 }
+
+// ## Whatever is done in the form
+
+// Each picker has one name to pick, which changes the draft for 9 hours.
+table Picker | label: Str          | job: Str      | chip: Str {
+  promised   | "Promised homes"    | "Clinic"      | "Remove: Clinic (no. 12)"
+  left_out   | "Jobs to leave out" | "School span" | "Remove: School span (no. 5)"
+}
+
+type Typing = whole_name | no_match | spaces | nothing
+
+type Move =
+  | write(Picker, Typing)
+  | pick(Picker)
+  | unpick(Picker)
+  | tab_away
+  | escape
+  | draft
+  | come_back
+
+type Moves = List<Move> where it.size <= 8
+
+fn make_move(tab: BrowserTab, move: Move) {
+  match move {
+    :write(picker, typing) => tab.type(picker.label, match typing {
+      :whole_name => picker.job
+      :no_match => "Mosque"
+      :spaces => "  "
+      :nothing => ""
+    })
+    :pick(picker) => if not tab.is_visible(picker.chip) { pick(tab, picker.label, picker.job) }
+    :unpick(picker) => if tab.is_visible(picker.chip) { tab.click(picker.chip) }
+    :tab_away => tab.press("tab")
+    :escape => tab.press("escape")
+    :draft => {
+      tab.press("escape")  // The list may be covering the button.
+      draft_for(tab, "9")
+    }
+    :come_back => {
+      tab.click("Jobs")
+      tab.back()
+    }
+  }
+}
+
+// Expects that a draft keeps to every name that the form shows, and that the screen names just the
+// fields that it can't keep to.
+fn check_against_form(tab: BrowserTab, is_asked: Bool) {
+  unpicked = Picker.all.filter(picker => not tab.value(picker.label).is_blank())
+  expect Picker.all.filter(picker => asks_to_pick(tab, picker.label)) == unpicked
+  expected = if not is_asked or not unpicked.is_empty() {
+    ""
+  } else if tab.is_visible(Picker.promised.chip) {
+    "Habib Gita Clinic"
+  } else if tab.is_visible(Picker.left_out.chip) {
+    "Amena Babul Habib"
+  } else {
+    "Habib Chandni Dulal Eshita Faruk"
+  }
+
+  expect homes_shown(tab) == expected and tab.is_visible("Issue this order") == (expected != "")
+}
+
+test "whatever is done in the form, a draft can be issued just while every name in it is picked" (
+  moves: Moves,
+) with test_tabs {
+  set_time_limit(2m)
+  play(() => {
+    tab = team_awaiting_orders().foreman.open_tab("/order")
+    var is_asked = false
+    for move in [Move.draft] + moves + [Move.draft] {
+      make_move(tab, move)
+      if move is :draft | :come_back { is_asked = move is :draft }
+      check_against_form(tab, is_asked)
+    }
+  })
+}
