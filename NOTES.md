@@ -35,6 +35,7 @@ The work:
 
 The work order:
 - A draft stays within its hours, its promises and the jobs left out, and no other choice that does would make more homes ready.
+- No order is issued while its form holds a name that hasn't been picked.
 - The village has one order at most. Its homes are fixed when it's issued.
 - An order counts a home as ready exactly when the board does.
 - Drafting, issuing or ending an order changes no job, and adds no line to the history.
@@ -69,6 +70,7 @@ Helping:
 
 A draft:
 - The foreman gives the crew's hours, from 0.1 to 9,999 in tenths, and may pick promised homes and jobs to leave out. A promise is ignored if its home is ready, or has been removed or turned into a pole or a span. So is the leaving out of a job that has passed or been removed. Each picker lists the first 50 that match what has been typed.
+- While either picker holds text that hasn't been picked, other than spaces, there's no draft to see or issue. The screen names the field and says to pick from the list or clear it, and the text stays. A draft that was asked for comes back once that's done. The pickers are locked while an order is being issued.
 - A draft is a set of homes that aren't ready. Its jobs are those from the supply to these homes that haven't passed, and its hours are what's left of those jobs, each counted once.
 - It has as many homes as the hours allow, with every promised home and no job that was left out. A tie goes to fewer hours, and then to the draft with the first home in the drawing that only one of them has.
 - It shows its homes, the hours used and spare, and its jobs with their numbers, in the drawing's order, divided into those to build and those to inspect.

@@ -370,6 +370,33 @@ test "a draft that's showing can't be issued once a job to leave out is typed bu
   })
 }
 
+test "a name that's put back after Back still stops a draft" with test_tabs {
+  play(() => {
+    tab = team_awaiting_orders().foreman.open_tab("/order")
+    tab.type("Promised homes", "Clinic")
+    tab.click("My work")
+    tab.back()
+    draft_for(tab, "9")
+    expect tab.value("Promised homes") == "Clinic"
+    expect tab.count(css(".draft")) == 0 and asks_to_pick(tab, "Promised homes")
+  })
+}
+
+test "no name can be typed while an order is on its way, whether or not it arrives" with test_tabs {
+  play(() => {
+    team = team_awaiting_orders()
+    tab = team.foreman.open_tab("/order")
+    draft_for(tab, "9")
+    arrives = each(true, false)
+    tab.set_network(if arrives { :late_request(2s) } else { :offline })
+    tab.click("Issue this order")
+    expect Picker.all.all(picker => tab.is_disabled(picker.label))
+    test_tabs.wait(1m)
+    expect Picker.all.all(picker => tab.is_enabled(picker.label))
+    expect (standing(team) != "no order") == arrives
+  })
+}
+
 test "the pickers offer the homes that aren't ready, and the jobs that haven't passed"
     with test_tabs {
   play(() => {
