@@ -1,9 +1,12 @@
 import calls { ExportCall, Seen }
 import test_tabs
-import server/scenarios { anonymous }
+import server/scenarios { TestClient, anonymous }
 import server/two_worlds
+import ../share/plans { Kind }
 import ./details
-import ./fixtures { act, new_team, row_for, team_at_work, try_to_change_order }
+import ./fixtures {
+  act, new_team, row_for, team_at_work, team_awaiting_orders, try_to_change_order,
+}
 import ./main { play }
 import ./people
 import ./planning
@@ -60,14 +63,36 @@ test "only the foreman sets a number, and only for a house" {
   })
 }
 
-test "a house that turns out to be a pole loses its number" {
+test "a house can't be made a pole or a span until its number is cleared" with test_tabs {
   play(() => {
-    foreman = team_at_work().foreman
-    _ = foreman.send(setting(3, "017"))
-    house = foreman.send(Server.details.of_job(3)).plan
-    _ = foreman.send(Server.planning.update(3, Edit.of(house, plans.Plan { ..house, kind: :pole })))
-    expect foreman.send(Server.details.of_job(3)).phone is none
+    foreman = team_awaiting_orders().foreman
+    _ = foreman.send(setting(3, "01712-345678"))
+    kind: Kind = each(:pole, :span)
+    tab = foreman.open_tab("/jobs/3/edit")
+    tab.click(kind.label)
+    tab.type("Estimated hours", "5")
+    tab.click("Save")
+    expect babul(foreman) == "home, 3.0, 01712-345678"
+    expect tab.is_visible(
+      "This house has a phone number. Clear the number first, on its own screen, to make it a pole or a span."
+    )
+
+    tab.click("House wiring")
+    tab.click("Save")
+    expect babul(foreman) == "home, 5.0, 01712-345678"
+
+    tab.type("Household's phone", each("", " "))
+    tab.click("Save number")
+    tab.click("Edit")
+    tab.click(kind.label)
+    tab.click("Save")
+    expect babul(foreman) == "{kind.name}, 5.0, no number"
   })
+}
+
+fn babul(foreman: TestClient) -> Text {
+  shown = foreman.send(Server.details.of_job(3))
+  "{shown.plan.kind.name}, {shown.plan.hours}, {shown.phone else "no number"}"
 }
 
 test "nothing tells the rest of the crew a household's number, even if they help on its job" {
