@@ -153,7 +153,8 @@ fn Model.replan(edit self, id: JobId, plan: Plan) -> Bool {
   if is_moved and task.progress is :finished | :passed { return false }
   if not @can_feed(plan.feeder) or @route(plan.feeder).has(id) { return false }
   if plan.kind is :home and @feeds_any(id) { return false }
-  @tasks[id] = Task { ..task, plan, phone: if plan.kind is :home { task.phone } else { none } }
+  if plan.kind != :home and task.phone is not none { return false }
+  @tasks[id] = Task { ..task, plan }
   @record(0, "edited", id)
   true
 }
@@ -165,9 +166,9 @@ fn Model.remove(edit self, id: JobId) -> Bool {
   true
 }
 
-fn Model.set_phone(edit self, id: JobId) -> Bool {
+fn Model.set_phone(edit self, id: JobId, phone: Phone?) -> Bool {
   edit task = @tasks.get(id) else return false
-  if task.plan.kind is :home { task.phone = "017{id}" }
+  if task.plan.kind is :home { task.phone = phone }
   task.plan.kind is :home
 }
 
@@ -221,7 +222,7 @@ type Action =
   | add(Sketch)
   | replan(id: Number, sketch: Sketch)
   | remove(id: Number)
-  | set_phone(id: Number)
+  | set_phone(id: Number, is_cleared: Bool)
   | set_role(of: Person, role: Role)
   | rename(by: Person, like: Person)
   | issue(by: Person, halves: Halves, promised: Number?, left_out: Number?)
@@ -298,9 +299,11 @@ fn Pair.perform(edit self, action: Action) {
       reply = foreman.post_call(Server.planning.remove(Seen.of(@version(id))))
       expect is_accepted(reply) == @model.remove(id)
     }
-    :set_phone(id) => {
-      change = Edit<Phone>.of(@model.tasks.get(id)?.phone else "", "017{id}")
-      expect is_accepted(foreman.post_call(Server.phones.set(id, change))) == @model.set_phone(id)
+    :set_phone(id, is_cleared) => {
+      phone: Phone? = if is_cleared { none } else { "017{id}" }
+      change = Edit<Phone>.of(@model.tasks.get(id)?.phone else "", phone else "")
+      expect is_accepted(foreman.post_call(Server.phones.set(id, change)))
+        == @model.set_phone(id, phone)
     }
     :set_role(person, role) => if person != 0 {
       foreman.send(Server.people.set_role(@ids[person], role))
@@ -459,8 +462,9 @@ test "the server agrees with a plain model of the rules" (actions: Actions) with
       (:pole, none), (:home, 1), (:span, 1), (:home, 3), (:home, 3),
     ]
     for (kind, feeder) in first_jobs { pair.perform(:add(Sketch { kind, feeder, is_long: false })) }
-    for action in [Action.set_phone(4), :advance(1, 0), :advance(5, 0), :issue(0, 6, none, none)]
-        + actions {
+    for action in [
+      Action.set_phone(4, false), :advance(1, 0), :advance(5, 0), :issue(0, 6, none, none),
+    ] + actions {
       pair.perform(action)
       pair.compare_board()
     }

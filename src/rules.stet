@@ -164,6 +164,24 @@ fn gives_reason(event: Event, now: Job?) -> Bool {
   not event.fault.is_blank() and now?.fault == event.fault
 }
 
+// So a number is never lost as a side effect of something else that the foreman does.
+fn changes_phones_alone(before: State, after: State) -> Bool {
+  after.phones.all_changes(before.phones, (id, _, _) => {
+    if before.jobs.has(id) and not after.jobs.has(id) { return true }
+    keeps_jobs_and_history(before, after)
+      and keeps_order(before, after)
+      and after.phones.all_changes(before.phones, (other, _, _) => other == id)
+  })
+}
+
+// Only a house's screen shows its number, so one that's kept under anything else is as good as
+// lost.
+fn strands_no_phone(before: State, after: State) -> Bool {
+  after.jobs.all_changes(before.jobs, (id, was, now) => {
+    was?.plan.kind is not some(:home) or now?.plan.kind is some(:home) or not after.phones.has(id)
+  })
+}
+
 fn keeps_order(before: State, after: State) -> Bool {
   after.last_order_number == before.last_order_number
     and after.orders.all_changes(before.orders, (_, _, _) => false)

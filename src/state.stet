@@ -153,6 +153,16 @@ pub State is saved_state.Stored {
     )
     proved require kept_phones
 
+    kept_phones_apart = tx.keeps_rule(
+      "a phone number is changed only by itself, unless its job is removed",
+      changes_phones_alone(before, after),
+    )
+    proved require kept_phones_apart
+
+    kept_with_house =
+      tx.keeps_rule("no phone number is left behind by its house", strands_no_phone(before, after))
+    proved require kept_with_house
+
     kept_orders = tx.keeps_rule(
       "only the foreman issues or ends an order",
       role is :foreman or keeps_order(before, after),

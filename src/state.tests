@@ -2,6 +2,7 @@
 // rule were weakened or removed.
 
 const pole = Plan { kind: :pole, name: "Pole", hours: 3.0, feeder: none }
+const house = Plan { ..pole, kind: :home }
 
 // Bina has worked on it, and so has Ali if he holds it.
 fn pole_at(stage: Stage) -> Job {
@@ -360,8 +361,7 @@ test "starting or stopping help gets one line, which can say only what happened"
 
 test "a job's feeder is a pole or a span on the list" {
   expect broken_by(:foreman, db => db.force(2, none)).contains("a job's feeder")
-  house = Job { plan: Plan { ..pole, kind: :home } }
-  expect broken_by(:foreman, db => db.force(2, house)).contains("a job's feeder")
+  expect broken_by(:foreman, db => db.force(2, Job { plan: house })).contains("a job's feeder")
   adrift = Job { plan: Plan { ..pole, feeder: 9 } }
   expect broken_by(:foreman, db => db.force(4, adrift)).contains("a job's feeder")
 }
@@ -375,6 +375,50 @@ test "only the foreman changes a phone number" {
   number = Private<Phone>(phone_owner, "017")
   expect broken_by(:foreman, db => db.phones.put(1, number)) == ""
   expect broken_by(:inspector, db => db.phones.put(1, number)).contains("a phone number")
+}
+
+// Jobs 4 and 5 are houses, and each has a number.
+fn broken_with_phones(make_edit: fn(edit State)) -> Text {
+  var before = three_poles(:open)
+  for id in [4, 5] {
+    before.force(id, Job { plan: house })
+    before.phones.put(id, Private<Phone>(phone_owner, "017"))
+  }
+
+  broken_after(before, :foreman, make_edit)
+}
+
+test "a phone number is changed only by itself, unless its job is removed" {
+  is_replaced = each(false, true)
+  broken = broken_with_phones(db => {
+    if is_replaced {
+      db.phones.put(4, Private<Phone>(phone_owner, "018"))
+    } else {
+      db.phones.remove(4)
+    }
+
+    each(
+      db.force(4, Job { plan: pole }),
+      db.force(4, Job { plan: Plan { ..house, hours: 9.0 } }),
+      db.force(3, none),
+      db.force_order(1),
+      db.phones.remove(5),
+    )
+  })
+
+  expect broken.contains("only by itself")
+  expect broken_with_phones(db => db.phones.remove(4)) == ""
+}
+
+test "no phone number is left behind by its house" {
+  expect broken_with_phones(db => db.force(4, each(Job { plan: pole }, none)))
+    .contains("left behind")
+  removed = broken_with_phones(db => {
+    db.force(4, none)
+    db.phones.remove(4)
+  })
+
+  expect removed == ""
 }
 
 fn order_for(homes: List<JobId>) -> Order {
