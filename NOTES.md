@@ -30,6 +30,7 @@ The work:
 - Every job leads back to the supply. No line runs in a loop. Only the supply, a pole or a span feeds a job, and never a house.
 - Work that's finished or passed can't be moved to another feeder or turned into another kind of job.
 - Typing in Add jobs during a save never changes the kind or the feeder that the next job is offered.
+- A household's phone number is lost only when the foreman clears it, replaces it or removes the job. So an edit that would turn a house with a number into a pole or a span is refused whole, and says to clear the number first.
 - A job can be removed only while it's open and feeds nothing. Its number isn't used again.
 - Every change to a job is recorded under the name of whoever made it. The record says truly what happened, and is never changed.
 

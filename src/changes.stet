@@ -26,12 +26,17 @@ pub fn State.replan_job(edit self, caller: Planner, now: Moment, id: JobId, plan
     fail calls.invalid("Other jobs are fed from this one, so it can't be a house.")
   }
 
+  if plan.kind != :home and @phones.has(id) {
+    fail calls.invalid(
+      "This house has a phone number. Clear the number first, on its own screen, to make it a pole or a span."
+    )
+  }
+
   @check_feeder(id, plan.feeder)
   revision =
     @record(Event { job_id: id, job_name: plan.name, what: :edited, by: caller.id, at: now })
   @jobs.put(id, Job { ..saved, plan, revision })
   proof keeps_way(old @saved_jobs(), @saved_jobs(), plan.feeder, id, old @jobs.size(), @jobs.size())
-  if plan.kind != :home { @phones.remove(id) }
 }
 
 pub fn State.remove_job(edit self, caller: Planner, now: Moment, id: JobId) {

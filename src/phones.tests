@@ -2,10 +2,12 @@ import calls { ExportCall, Seen }
 import test_tabs
 import server/scenarios { TestClient, anonymous }
 import server/two_worlds
-import ../share/plans { Kind }
+import ../share/plans { Kind, Plan }
+import ./account { signed_in }
 import ./details
 import ./fixtures {
-  act, new_team, row_for, team_at_work, team_awaiting_orders, try_to_change_order,
+  Lag, act, new_team, only_winner, race, row_for, team_at_work, team_awaiting_orders,
+  try_to_change_order,
 }
 import ./main { play }
 import ./people
@@ -87,6 +89,22 @@ test "a house can't be made a pole or a span until its number is cleared" with t
     tab.click(kind.label)
     tab.click("Save")
     expect babul(foreman) == "{kind.name}, 5.0, no number"
+  })
+}
+
+test "a house is never made a pole just as another foreman gives it a number" (lags: [Lag; 2]) {
+  play(() => {
+    (foreman, (karim, _)) = (signed_in("foreman"), people.invited("karim", :foreman))
+    house = Plan { kind: :home, name: "Amena", hours: 2.0, feeder: none }
+    _ = foreman.send(Server.planning.add(house))
+    replies = race(lags, i => {
+      if i == 0 { return karim.post_call(setting(1, "017")) }
+      foreman.post_call(Server.planning.update(1, Edit.of(house, Plan { ..house, kind: :pole })))
+    })
+
+    shown = foreman.send(Server.details.of_job(1))
+    expect "{shown.plan.kind.name} {shown.phone else "none"}"
+      == ["home 017", "pole none"][only_winner(replies)]
   })
 }
 
