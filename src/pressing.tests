@@ -1,11 +1,13 @@
 // Which changes stop a press, on a screen that was open while they were made.
 import test_tabs { BrowserTab, css }
-import server/scenarios { wait }
+import server/scenarios { TestClient, wait }
 import ../share/plans { Plan }
 import ./details
-import ./fixtures { Team, act, row_for, team_awaiting_orders }
+import ./fixtures { Team, act, new_team, row_for, team_awaiting_orders }
 import ./main { play }
+import ./people { invited }
 import ./job { Step }
+import ./activity
 
 with scenarios, test_tabs
 
@@ -78,5 +80,113 @@ test "finishing a job again still stops Pass once" {
     wait(5s)
     tab.click("Pass Habib")
     expect team.ready_homes() == ["Habib"]
+  })
+}
+
+// ## Any run of changes and presses
+
+type Link = ok | late_request | late_reply | lost_reply
+type Viewer = foreman | crew | inspector
+
+// A number picks one of the steps that could be taken just then.
+type Turn = others_step(u8) | others_edit | press(u8, Link)
+
+table button_for(step: Step) -> Str {
+  :claim_job    => "Claim Amena"
+  :hand_back    => "Hand back Amena"
+  :finish       => "Finish Amena"
+  :resume       => "Not finished: Amena"
+  :pass         => "Pass Amena"
+  :send_back    => "Send back Amena"
+  :reopen       => "Reopen Amena"
+  :help         => "Help on Amena"
+  :stop_helping => "Stop helping on Amena"
+}
+
+// `met` has the buttons that the viewer would know, and `overtaken` those of them that someone
+// else's change has come after, since the viewer's last step.
+type Watch {
+  team: Team,
+  viewer: TestClient,
+  tab: BrowserTab,
+  met: Set<Step> = Set(),
+  overtaken: Set<Step> = Set(),
+}
+
+fn Watch.lines(self) -> Int {
+  @viewer.send(Server.activity.recent(1, none)).events[0].number
+}
+
+fn Watch.look(edit self) {
+  wait(5s)
+  shown = row_for(@viewer, 1).steps
+  for step in shown { @met.add(step) }
+
+  // These two are new each time that they appear.
+  for step in [Step.help, :reopen].filter(it => not shown.has(it)) {
+    _ = @met.swap_remove(step)
+    _ = @overtaken.swap_remove(step)
+  }
+}
+
+fn Watch.let_others_step(edit self, choice: Int) {
+  others = [@team.rafiq, @team.nasrin, @team.salma]
+  open = others.flat_map(other => row_for(other, 1).steps.map(step => (copy other, step)))
+  (other, step) = open[choice % open.size]
+  act(other, step, 1)
+  if step is not (:help | :stop_helping) { @overtaken = @met }
+}
+
+fn Watch.press(edit self, choice: Int, link: Link) {
+  (offered, lines) = (row_for(@viewer, 1).steps, @lines())
+  if offered.is_empty() { return }
+  step = offered[choice % offered.size]
+  has_reason = step is :send_back | :reopen
+  @tab.set_network(match link {
+    :ok => :ok
+    :late_request => :late_request(2s)
+    :late_reply => :late_reply(2s)
+    :lost_reply => :lost_reply(1)
+  })
+
+  @tab.click(button_for(step))
+  if has_reason { give_reason(@tab) }
+  if @overtaken.has(step) {
+    expect @lines() == lines and is_stopped(@tab)
+    wait(5s)
+    if has_reason { give_reason(@tab) } else { @tab.click(button_for(step)) }
+  }
+
+  wait(5s)
+  expect @lines() == lines + 1 and not is_stopped(@tab)
+  @overtaken.clear()
+}
+
+test "a press is stopped just if someone else has changed the job since the last step there" (
+  role: Viewer,
+  turns: [Turn; 12],
+) {
+  set_time_limit(2m)
+  play(() => {
+    team = new_team()
+    team.add(:home, "Amena", 2.0, none)
+    (viewer, _) = invited("karim", match role {
+      :foreman => :foreman
+      :crew => :crew
+      :inspector => :inspector
+    })
+
+    var watch = Watch { team, viewer, tab: viewer.open_tab("/jobs/1") }
+    for turn in turns {
+      watch.look()
+      match turn {
+        :others_step(choice) => watch.let_others_step(choice)
+        :others_edit => {
+          team.replan(1, plan => Plan { ..plan, note: plan.note + "!" })
+          watch.overtaken = watch.met
+        }
+        :press(choice, link) => watch.press(choice, link)
+      }
+    }
   })
 }
