@@ -56,6 +56,7 @@ The work order:
 - Anyone can change their own name, and two people may have the same one. A line of the history keeps the name that its maker had then, and adds their new one, as in "Rafiq (now Rafiq Mia)". Lines from the first release have no saved name, and show only the new one.
 - The history comes ten lines at a time, newest first, both for the village and for one job.
 - There's no limit on how many steps one person takes, and the history is kept for good.
+- A press is stopped once if someone else has changed the job while the screen was open, unless that change brought a new button. Once someone's step is accepted, neither it nor any earlier change to that job stops their next press on that screen, whichever button it is.
 - Whoever finished a job can take that back until it's inspected.
 - Someone who is disabled or given another role keeps the jobs that they hold, until those are handed back. They stay listed as a helper too, and one who has become an inspector can still stop.
 - Pressing Add job selects the name, ready for the next one, and the form can be filled in during the save. A second press meanwhile is ignored. Once the job is saved, each field that was typed in or chosen from since the press keeps what it has, and the others show what they would have without that. Picking the feeder that's already showing doesn't count as choosing, since a browser doesn't report it. A save that fails leaves the form as it is.

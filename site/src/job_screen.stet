@@ -3,7 +3,7 @@ import editing { Draft }
 import icons { Icon }
 import locale
 import widgets/toasts
-import ../../share/plans { JobId, Phone }
+import ../../share/plans { JobId, JobVersion, Phone }
 import ../../src/activity
 import ../../src/details
 import ../../src/jobs { JobRow }
@@ -17,6 +17,9 @@ view JobScreen(id: JobId, edit before: Int? = none) at "/jobs/{id}" in Shell {
   live job = await Server.details.of_job(id)
   live history = await Server.activity.recent(id, @before)
   live row = @job.row
+  var acted_on: JobVersion? = none  // The job as this person's last step here left it.
+
+  fn note_step() { @acted_on = @row.version }
 
   <title>{@row.name}</title>
   <header>
@@ -30,9 +33,11 @@ view JobScreen(id: JobId, edit before: Int? = none) at "/jobs/{id}" in Shell {
         <p class="helpers">"Helped by {locale.list(@job.helpers)}"</p>
       }
     </hgroup>
-    <StepButtons row={@row}/>
-    if @row.steps.has(:help) { <HelpButton row={@row}/> }
-    if @row.steps.has(:reopen) { <ReopenButton row={@row} homes={@job.homes}/> }
+    <StepButtons row={@row} is_acted_on={@row.version == @acted_on} on.step={note_step()}/>
+    if @row.steps.has(:help) { <HelpButton row={@row} on.step={note_step()}/> }
+    if @row.steps.has(:reopen) {
+      <ReopenButton row={@row} homes={@job.homes} on.step={note_step()}/>
+    }
     if @job.may_plan {
       <a class="button" href="/jobs/{id}/edit">"Edit"</a>
       if @row.kind != :home {

@@ -1,17 +1,27 @@
 // The buttons for the steps that this person may take on a job.
-import calls
+import calls { CallError, Seen }
 import widgets/dialog
 import widgets/toasts
-import ../../share/plans { Reason }
+import ../../share/plans { JobVersion, Reason }
 import ../../src/jobs { JobRow }
 import ../../src/work
 import ./job_parts { in_homes }
 
 // Reopening has its own button, since it has to say which homes it affects. `on.ask` hears when
 // the form for a reason opens and closes.
-pub view StepButtons(row: JobRow, on.ask: Bool) {
+//
+// A decision doesn't know of the steps that other views' buttons take. So on a screen that has
+// those, each view's `on.step` says when a step is accepted, and the job `is_acted_on` from then
+// until it changes again.
+pub view StepButtons(row: JobRow, is_acted_on: Bool = false, on.ask: Bool, on.step) {
   live decision = calls.deciding_on(row.version)
   var is_sending_back = false
+
+  fn decide(send: fn(Seen<JobVersion>) fails CallError) {
+    // allow(unchecked-edit): nothing has changed since their own step, and the server still checks.
+    await send(if is_acted_on { Seen.of(row.version) } else { @decision.seen })
+    await on.step()
+  }
 
   fn ask(is_open: Bool) {
     @is_sending_back = is_open
@@ -20,7 +30,10 @@ pub view StepButtons(row: JobRow, on.ask: Bool) {
 
   <div class="row steps">
     if row.steps.has(:claim_job) {
-      <button aria-label="Claim {row.name}" on.click={await Server.work.claim_job(@decision.seen)}>
+      <button
+        aria-label="Claim {row.name}"
+        on.click={await decide(seen => await Server.work.claim_job(seen))}
+      >
         "Claim"
       </button>
     }
@@ -28,7 +41,7 @@ pub view StepButtons(row: JobRow, on.ask: Bool) {
       <button
         class="primary"
         aria-label="Finish {row.name}"
-        on.click={await Server.work.finish(@decision.seen)}
+        on.click={await decide(seen => await Server.work.finish(seen))}
       >
         "Finish"
       </button>
@@ -36,7 +49,7 @@ pub view StepButtons(row: JobRow, on.ask: Bool) {
     if row.steps.has(:hand_back) {
       <button
         aria-label="Hand back {row.name}"
-        on.click={await Server.work.hand_back(@decision.seen)}
+        on.click={await decide(seen => await Server.work.hand_back(seen))}
       >
         "Hand back"
       </button>
@@ -44,7 +57,7 @@ pub view StepButtons(row: JobRow, on.ask: Bool) {
     if row.steps.has(:stop_helping) {
       <button
         aria-label="Stop helping on {row.name}"
-        on.click={await Server.work.stop_helping(@decision.seen)}
+        on.click={await decide(seen => await Server.work.stop_helping(seen))}
       >
         "Stop helping"
       </button>
@@ -52,7 +65,7 @@ pub view StepButtons(row: JobRow, on.ask: Bool) {
     if row.steps.has(:resume) {
       <button
         aria-label="Not finished: {row.name}"
-        on.click={await Server.work.resume(@decision.seen)}
+        on.click={await decide(seen => await Server.work.resume(seen))}
       >
         "Not finished"
       </button>
@@ -62,7 +75,7 @@ pub view StepButtons(row: JobRow, on.ask: Bool) {
         class="primary"
         aria-label="Pass {row.name}"
         on.click={
-          await Server.work.pass(@decision.seen)
+          await decide(seen => await Server.work.pass(seen))
           toasts.show("{row.name} has passed.", kind: :success)
         }
       >
@@ -79,7 +92,7 @@ pub view StepButtons(row: JobRow, on.ask: Bool) {
         verb="Send back"
         name={row.name}
         on.close={ask(false)}
-        on.give={await Server.work.send_back(@decision.seen, value)}
+        on.give={await decide(seen => await Server.work.send_back(seen, value))}
       >
         "It goes back to {row.worker}, with what you write here."
       </ReasonDialog>
@@ -88,16 +101,22 @@ pub view StepButtons(row: JobRow, on.ask: Bool) {
 }
 
 // This is only on the job's own screen, which shows who is helping already.
-pub view HelpButton(row: JobRow) {
+pub view HelpButton(row: JobRow, on.step) {
   live decision = calls.deciding_on(row.version)
 
-  <button aria-label="Help on {row.name}" on.click={await Server.work.help(@decision.seen)}>
+  <button
+    aria-label="Help on {row.name}"
+    on.click={
+      await Server.work.help(@decision.seen)
+      await on.step()
+    }
+  >
     "Help"
   </button>
 }
 
 // `homes` are those that the job feeds.
-pub view ReopenButton(row: JobRow, homes: List<JobRow>) {
+pub view ReopenButton(row: JobRow, homes: List<JobRow>, on.step) {
   live decision = calls.deciding_on(row.version)
   live ready = homes.filter(home => home.status is :ready).map(home => home.name)
   var is_asking = false
@@ -108,7 +127,10 @@ pub view ReopenButton(row: JobRow, homes: List<JobRow>) {
       verb="Reopen"
       name={row.name}
       on.close={@is_asking = false}
-      on.give={await Server.work.reopen(@decision.seen, value)}
+      on.give={
+        await Server.work.reopen(@decision.seen, value)
+        await on.step()
+      }
     >
       if @ready.is_empty() {
         "No home that's ready depends on this job."
