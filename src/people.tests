@@ -1,5 +1,5 @@
-import test_tabs { open_tab }
-import server/scenarios { TestClient, anonymous, becomes_true, checkpoint }
+import test_tabs { BrowserTab, css, open_tab }
+import server/scenarios { TestClient, anonymous, becomes_true, checkpoint, wait }
 import ./account { join_by_form, mailed_code, signed_in }
 import ./main { play }
 import ./people
@@ -47,6 +47,30 @@ test "a newcomer's board opens once the foreman lets them in" with scenarios, te
     expect newcomer.is_visible("The foreman hasn't let you in yet.")
     signed_in("foreman").open_tab("/people").click("Let bo@example.com in")
     expect becomes_true(1m, () => newcomer.is_visible("No jobs yet"))
+  })
+}
+
+fn standing_of(name: Str) -> (Role, Bool) {
+  everyone = signed_in("foreman").send(Server.people.list())
+  person = everyone.first_where(it => it.email == "{name}@example.com") else panic("not listed")
+  (person.role, person.is_disabled)
+}
+
+fn changed_nothing(tab: BrowserTab) -> Bool { tab.has_text(css("body"), "That changed nothing") }
+
+test "a late Let in as crew leaves an inspector alone, and Make crew then works"
+    with scenarios, test_tabs {
+  play(() => {
+    ((_, karim_id), foreman) = (invited("karim", :waiting), signed_in("foreman"))
+    office = foreman.open_tab("/people")
+    office.set_network(:late_request(5s))
+    office.click("Let karim@example.com in")
+    foreman.send(Server.people.set_role(karim_id, :inspector))
+    wait(10s)
+    expect standing_of("karim") == (:inspector, false) and changed_nothing(office)
+    office.click("Change karim@example.com")
+    office.click("Make crew")
+    expect standing_of("karim") == (:crew, false)
   })
 }
 
