@@ -74,6 +74,23 @@ test "a late Let in as crew leaves an inspector alone, and Make crew then works"
   })
 }
 
+test "whatever happens before it arrives, Let in as crew lets in just someone who is still waiting"
+    with scenarios, test_tabs {
+  play(() => {
+    ((_, karim_id), foreman) = (invited("karim", :waiting), signed_in("foreman"))
+    office = foreman.open_tab("/people")
+    office.set_network(:late_request(5s))
+    office.click("Let karim@example.com in")
+    (role, is_disabled) = (Role.all[each(0..Role.all.size)], each(false, true))
+    foreman.send(Server.people.set_role(karim_id, role))
+    foreman.send(Server.people.set_disabled(karim_id, is_disabled))
+    wait(10s)
+    is_let_in = role is :waiting and not is_disabled
+    expect standing_of("karim") == (if is_let_in { :crew } else { role }, is_disabled)
+    expect changed_nothing(office) == not is_let_in
+  })
+}
+
 test "nobody but a foreman lists people, invites them or gives a role" with scenarios {
   play(() => {
     ((ann, ann_id), (_, bo_id)) =
