@@ -11,6 +11,7 @@ Who may see and do what:
 - The crew, the inspectors and the foreman see every job and its history, and the work order.
 - A household's phone number is seen only by the foreman, the inspectors and whoever holds its job, until that passes. Claiming the house is enough, and needs nobody's approval, but helping on it isn't. Only the foreman changes it, and that isn't put in the history.
 - Only the foreman lets people in and gives out roles, and needs no second person to make an inspector.
+- "Let in as crew" lets in only someone who is still waiting and isn't disabled when the press arrives. Otherwise it changes nothing, and says so. A role from a person's menu is given whatever they are by then.
 - Only the foreman adds, edits or removes a job.
 - Only the foreman drafts, issues or ends a work order.
 - Only the crew and the foreman claim jobs, each for themselves, so an inspector does no wiring. Only whoever holds a job finishes it. They can hand it back, and the foreman can do that for them.

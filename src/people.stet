@@ -3,6 +3,7 @@
 //
 // Nothing here sets a password or an address, since whoever can do that can sign in as anyone, and
 // read what's private to them. People choose their own passwords, by a link that's mailed to them.
+import calls
 import fields
 import server/backend { After, Staff, Tx }
 import server/members
@@ -76,6 +77,27 @@ export mutation withdraw(staff: Staff, edit db: State, edit tx: Tx, id: Text) {
 
 export mutation set_role(staff: Staff, edit _db: State, edit tx: Tx, id: Text, role: Role) {
   members.set_role(edit tx, id, role.rank(), members.as_staff(staff), database)
+}
+
+// The press may arrive late, and mustn't undo what another screen has decided since.
+export mutation let_in(staff: Staff, edit _db: State, edit tx: Tx, id: Text) {
+  claim if succeeds {
+    (old tx.members).get(id) is some(was)
+      and roles.with_rank(was.role) is :waiting
+      and not was.disabled
+  }
+
+  member = tx.members.get(id)
+    else fail calls.not_found("That changed nothing, since their account has been removed.")
+  if member.disabled {
+    fail calls.invalid("That changed nothing, since {member.name} is disabled.")
+  }
+
+  if roles.with_rank(member.role) != :waiting {
+    fail calls.invalid("That changed nothing, since {member.name} is no longer waiting.")
+  }
+
+  members.set_role(edit tx, id, Role.crew.rank(), members.as_staff(staff), database)
 }
 
 // For someone who has left. They're signed out and can't sign in, and their rows stay.

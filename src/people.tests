@@ -1,6 +1,7 @@
 import test_tabs { BrowserTab, css, open_tab }
 import server/scenarios { TestClient, anonymous, becomes_true, checkpoint, wait }
 import ./account { join_by_form, mailed_code, signed_in }
+import ./fixtures { Lag, race }
 import ./main { play }
 import ./people
 import ./reset
@@ -91,6 +92,28 @@ test "whatever happens before it arrives, Let in as crew lets in just someone wh
   })
 }
 
+test "letting in someone whose invitation was withdrawn changes nothing" with scenarios {
+  play(() => {
+    foreman = signed_in("foreman")
+    foreman.send(Server.people.invite("karim", "karim@example.com", :waiting))
+    karim_id = id_of(foreman, "karim")
+    foreman.send(Server.people.withdraw(karim_id))
+    expect foreman.send(Server.people.let_in(karim_id)) fails e
+      and e.message.contains("changed nothing")
+  })
+}
+
+test "someone who is let in and made an inspector at once ends up an inspector" (lags: [Lag; 2])
+    with scenarios {
+  play(() => {
+    ((_, karim_id), foreman) = (invited("karim", :waiting), signed_in("foreman"))
+    presses = [Server.people.let_in(karim_id), Server.people.set_role(karim_id, :inspector)]
+    replies = race(lags, i => foreman.post_call(presses[i]))
+    expect replies[0].status() == 200 or replies[0].contains("changed nothing")
+    expect replies[1].status() == 200 and standing_of("karim") == (:inspector, false)
+  })
+}
+
 test "nobody but a foreman lists people, invites them or gives a role" with scenarios {
   play(() => {
     ((ann, ann_id), (_, bo_id)) =
@@ -100,6 +123,7 @@ test "nobody but a foreman lists people, invites them or gives a role" with scen
       Server.people.invite("cy", "cy@example.com", :crew),
       Server.people.set_role(ann_id, :foreman),
       Server.people.set_role(bo_id, :crew),
+      Server.people.let_in(bo_id),
       Server.people.set_disabled(bo_id, true),
     ] {
       expect ann.send(call) fails e and e.kind is :forbidden

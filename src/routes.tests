@@ -224,6 +224,7 @@ type Action =
   | remove(id: Number)
   | set_phone(id: Number, is_cleared: Bool)
   | set_role(of: Person, role: Role)
+  | let_in(by: Person, of: Person)
   | rename(by: Person, like: Person)
   | issue(by: Person, halves: Halves, promised: Number?, left_out: Number?)
   | end_order(by: Person, is_late: Bool)
@@ -308,6 +309,12 @@ fn Pair.perform(edit self, action: Action) {
     :set_role(person, role) => if person != 0 {
       foreman.send(Server.people.set_role(@ids[person], role))
       @model.roles[person] = role
+    }
+    :let_in(by, person) => for caller in [by, 0] {
+      is_allowed = @model.roles[caller] is :foreman and @model.roles[person] is :waiting
+      expect is_accepted(@clients[caller].post_call(Server.people.let_in(@ids[person])))
+        == is_allowed
+      if is_allowed { @model.roles[person] = :crew }
     }
     :rename(person, like) => {
       change = Edit<UserName>.of(@model.names[person], first_names[like])

@@ -52,7 +52,7 @@ view Standing(person: Person) {
     <button
       class="small primary"
       aria-label="Let {person.email} in"
-      on.click={await Server.people.set_role(person.id, :crew)}
+      on.click={await Server.people.let_in(person.id)}
     >
       "Let in as crew"
     </button>
