@@ -1,15 +1,13 @@
 # Notes
 
 ## Open questions
-Each says what the app does until the owner decides otherwise.
-- **May someone who helped on a job pass it, if they've since become an inspector?** No. The ticket on helping doesn't say, and nobody passes their own work. That holds even if they stopped helping, or the list was cleared. They can still send it back.
-- **Should a helper see the household's phone number?** No. It's still only for the job's holder, the foreman and the inspectors.
+None.
 
 ## Rules that always hold
 Who may see and do what:
 - A visitor, or someone who has joined and is waiting to be let in, sees nothing of the village and changes nothing in it.
 - The crew, the inspectors and the foreman see every job and its history, and the work order.
-- A household's phone number is seen only by the foreman, the inspectors and whoever holds its job, until that passes. Claiming the house is enough, and needs nobody's approval, but helping on it isn't. Only the foreman changes it, and that isn't put in the history.
+- A household's phone number is seen only by the foreman, the inspectors and whoever holds its job, until that passes. Claiming the house is enough, and needs nobody's approval. A helper doesn't see it. Only the foreman changes it, and that isn't put in the history.
 - Only the foreman lets people in and gives out roles, and needs no second person to make an inspector.
 - "Let in as crew" lets in only someone who is still waiting and isn't disabled when the press arrives. Otherwise it changes nothing, and says so. A role from a person's menu is given whatever they are by then.
 - Only the foreman adds, edits or removes a job.
@@ -21,7 +19,7 @@ Who may see and do what:
 - Only an inspector or the foreman reopens a job that has passed.
 
 The work:
-- Nobody passes their own work. A job is the work of everyone who ever claimed it or helped on it, even if they've since become an inspector.
+- Nobody passes their own work. A job is the work of everyone who ever claimed it or helped on it, even if they've since become an inspector. That holds after they've stopped helping, or the list was cleared. They can still send it back.
 - A job has one holder at a time, and nobody can claim it from under them.
 - Starting or stopping help changes no job's stage or hours, and no path, work order or home's readiness.
 - Helpers stay listed when a job is finished, taken back, sent back or passed. Handing it back or reopening it clears the list, so whoever claims it next starts with none.
