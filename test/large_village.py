@@ -1,5 +1,5 @@
 #!/usr/bin/env python3
-"""Lists 2,000 jobs through the built server, restarts it, and checks each screen's figures, its drafts and helping."""
+"""Lists 2,000 jobs through the built server, restarts it, and checks each screen's figures, drafts, edits and helping."""
 import contextlib
 import http.client
 import json
@@ -108,8 +108,17 @@ def check_order():
     assert [it["row"]["id"] for it in wiring["suggested"]] == [1, 2, 3, 4, 5, 6, 7, 8]
 
 
+def check_editing():
+    # A house at the end of a line takes the longest walk back to the supply.
+    house = call("details/of_job", id=2000)["plan"]
+    for kind, old_kind in [("pole", "home"), ("home", "pole")]:
+        change = {"was": {**house, "kind": old_kind}, "now": {**house, "kind": kind}}
+        assert timed("planning/update", id=2000, change=change)["kind"] == kind
+
+
 def invite(email, log):
-    call("people/invite", name="Salma", email=email, role="crew")
+    call("people/invite", name="Salma", email=email, role="waiting")
+    timed("people/let_in", id=next(it["id"] for it in call("people/list") if it["email"] == email))
     for _ in range(300):
         with open(log.name) as printed:
             if link := re.search(r"http://\S+#([\w.~-]+)", printed.read()):
@@ -141,5 +150,6 @@ with tempfile.TemporaryDirectory() as data, tempfile.NamedTemporaryFile() as mai
     with server(data):
         check_screens()
         check_order()
+        check_editing()
     with server(data, log=mail, SMTP="log"):
         check_helping(mail)
