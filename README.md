@@ -6,7 +6,7 @@ A work board for a village wiring crew. The foreman lists poles, cable spans and
 
 Open http://127.0.0.1:8081, and sign in with those as the foreman. Others join, or are invited, and the foreman gives them their roles under People. `stet run` prints the mail that it would send. It and the tests need Node 22.15 or later, and the tests also use Chromium and Python 3.
 
-NOTES.md has the rules and the open questions. Start reading at src/state.stet for the data and its rules, src/access.stet for who may do what, src/readiness.stet for what makes a home ready, src/network.stet and src/ranking.stet for the sums, and src/drafting.stet and src/progress.stet for the work order. The screens are in site/src/.
+NOTES.md has the rules and any open questions. Start reading at src/state.stet for the data and its rules, src/access.stet for who may do what, src/readiness.stet for what makes a home ready, src/network.stet and src/ranking.stet for the sums, and src/drafting.stet and src/progress.stet for the work order. The screens are in site/src/.
 
 ## What's proved
 The proofs are about the server, and about calls that return. They take the word of Stet's store and sign-in code. What the page does with the server's answers is only tested, and it may stop a press that the server would accept.
@@ -14,6 +14,7 @@ The proofs are about the server, and about calls that return. They take the word
 For every change that the server saves, even by code that's added later:
 - No account passes a job that it has ever claimed or helped on. Nothing stops a foreman from giving one person two accounts.
 - Each step is taken in order, by someone in the right role. Only the foreman changes the list of jobs or a phone number.
+- A phone number goes when its job is removed. Otherwise it's changed or cleared only by itself, and never along with a job, the order or another number. A house that has one can't become a pole or a span.
 - People start and stop only their own help, and only while the job is claimed. Only the crew and the foreman start, and each joins the end of the list. Otherwise the list stays as it is until the job is open again. Clearing it then isn't proved, but is checked on every call.
 - Starting or stopping help changes no job's plan, stage or holder, no other job, no work order and no home's readiness.
 - Reopening a job takes readiness from exactly the homes that it feeds, and changes neither its plan nor any other job.
@@ -31,6 +32,7 @@ For what the server does today:
 - Only the foreman gets a draft. It stays within its hours, has every promised home that isn't ready, and needs no job that was left out. No other such choice has more homes, or as many for fewer hours. Its hours used and spare are right. When there's no draft, the reason that's given is true, and so are the home and job that it names or the hours that it asks for.
 - An order is issued only if the homes and hours that the foreman saw are still those of such a draft. It's saved with those homes, the hours given, the issuer's account and the time. End is accepted exactly when the foreman names the current order.
 - On the board and on its own screen, an order counts just those of its homes that are on the list as houses. It counts one as ready by the same rule as the board's marks, and is done exactly when they all are. Its jobs are just those from the supply to its homes that haven't passed, and its hours are what's left of them.
+- "Let in as crew" is accepted only for someone who is waiting and isn't disabled. That it then makes them crew is only tested.
 - Every query about the village refuses someone who is waiting.
 - Setting, changing or clearing a household's phone number makes no difference to what any query about the village tells someone who may not see it, even in a refusal. src/privacy.stet lists those queries, and a new one has to be added there. One function alone can read a number, and it gives that only to the foreman, an inspector or the job's holder. Any of the crew can become the holder of an open job by claiming it.
 
@@ -60,8 +62,9 @@ src/routes.tests compares the server with a plain model of NOTES.md, on generate
 - The order of the drawing, and all that the page does with the server's answers.
 - That visitors see nothing, and that only the foreman lets people in and gives out roles.
 - That no mutation's reply gives away a phone number, to the rest of the crew or to someone who once held the job.
+- On the page, with drawn cases: what Add jobs shows after typing during a save, that a name which isn't picked stops a draft, and just which changes stop a press on a job's screen.
 - Edits from screens that are out of date, lost replies, crashes and restarts.
-- People acting at once. The gate runs each of seven races about 200 times, with the callers arriving at different moments.
+- People acting at once. The gate runs each of nine races about 200 times, with the callers arriving at different moments.
 - A village of 2,000 jobs, whose board took the server 0.04 s, and whose Paths screen took 0.2 s. My work took 0.04 s for someone who was helping on nearly all of them. A draft took the server at most 0.05 s, whatever the hours, and one of all 2,000 jobs was on the screen in 0.4 s. Those times grow with the square of the number of jobs. So does a draft's memory, which would pass a request's limit of 256 MiB at about 11,000 unlit homes. It worked with 10,000.
 
 ## Stet's parts
