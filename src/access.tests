@@ -79,6 +79,16 @@ fn set_up_users(name: Str) -> Customer {
   (user, signed_out, foreman) = (joined(name), joined("old-{name}"), signed_in("foreman"))
   expect signed_out.post("/_calls/sign_out", "").status() == 204
   (leaver, leaver_id) = invited("left-{name}", :foreman)
+
+  // The edit that the test would make up feeds a job from itself, so here are some to copy.
+  pole = Plan { kind: :pole, name: "{name}'s pole", hours: 2.0, feeder: none }
+  span = Plan { ..pole, kind: :span, feeder: foreman.send(Server.planning.add(pole)) }
+  id = foreman.send(Server.planning.add(span))
+  house = Plan { ..span, kind: :home }
+  for change in [Edit.of(span, house), Edit.of(house, span)] {
+    _ = foreman.send(Server.planning.update(id, change))
+  }
+
   Customer {
     people: [user],
     staff: [copy foreman],
