@@ -1,14 +1,15 @@
-import calls { Edit, Seen }
+import calls { Edit }
 import server/access_test { Customer }
-import server/scenarios { TestClient, anonymous }
+import server/scenarios { anonymous }
 import server/two_worlds
-import ../share/plans { JobVersion, Phone, Plan }
+import ../share/plans { JobVersion, Plan }
 import ./account { joined, signed_in }
-import ./fixtures { new_team, try_to_change_order }
+import ./fixtures { new_team, try_to_change_village }
 import ./main { play }
 import ./people { invited }
-import ./phones
 import ./planning
+
+const first_job = JobVersion { id: 1, revision: 1 }
 
 // This finds each export by itself, and fails if it serves someone whom it should refuse. Everyone
 // who has been let in works on the same village, so its jobs are shared.
@@ -32,7 +33,7 @@ test "only the foreman can tell what a member's email address is" with scenarios
       () => foreman.post_call(Server.people.invite("Ann", "ann@example.com", :crew)),
       () => foreman.post_call(Server.people.invite("Ann", "amy@example.com", :crew)),
     )
-    try_to_change_job([bo, anonymous()])
+    try_to_change_village([bo, anonymous()], first_job)
   })
 }
 
@@ -46,7 +47,7 @@ test "someone who is waiting can't tell whether the village has any jobs" with s
       outsiders: [stranger, anonymous()],
       () => foreman.post_call(adding),
     )
-    try_to_change_job([stranger, anonymous()])
+    try_to_change_village([stranger, anonymous()], first_job)
   })
 }
 
@@ -61,17 +62,8 @@ test "someone who is waiting can't tell whether there's a work order" with scena
       outsiders: [stranger, anonymous()],
       () => team.foreman.post_call(issuing),
     )
-    try_to_change_job([stranger, anonymous()])
+    try_to_change_village([stranger, anonymous()], first_job)
   })
-}
-
-// two_worlds can't make up these calls by itself.
-fn try_to_change_job(outsiders: [TestClient]) {
-  for outsider in outsiders {
-    _ = outsider.post_call(Server.phones.set(1, Edit<Phone>.of("", "017")))
-    _ = outsider.post_call(Server.planning.remove(Seen.of(JobVersion { id: 1, revision: 1 })))
-    try_to_change_order(outsider)
-  }
 }
 
 // This is called for each of two users, on one server. Both have joined, and are still waiting.

@@ -1,6 +1,6 @@
 import test_tabs { css }
 import server/scenarios { becomes_true }
-import ./fixtures { act, new_team, row_for, team_at_work, team_awaiting_orders }
+import ./fixtures { act, new_team, row_for, send_reason, team_at_work, team_awaiting_orders }
 import ./main { play }
 
 with scenarios, test_tabs
@@ -72,7 +72,7 @@ test "an inspector can go on writing a reason when another path becomes the best
     tab.type("What's wrong?", "It has no earth.")
     team.build(4)
     expect becomes_true(15s, () => tab.texts(css(".gained")) == ["Chandni, Dulal, Eshita"])
-    tab.click(css("dialog .danger"))
+    send_reason(tab)
     expect row_for(team.nasrin, 13).fault == "It has no earth."
     expect tab.texts(css(".recommendation a")) == ["School span"]
   })

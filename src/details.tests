@@ -1,6 +1,8 @@
 import test_tabs { css }
 import server/scenarios { becomes_true }
-import ./fixtures { Team, act, new_team, rename, row_for, team_at_work }
+import ./fixtures {
+  Team, act, give_reason, is_stopped, new_team, rename, row_for, send_reason, team_at_work,
+}
 import ./main { play }
 import ./people
 
@@ -32,11 +34,9 @@ test "a job is claimed, finished, sent back, mended and passed, and its history 
 
     inspector = team.nasrin.open_tab("/jobs/4")
     inspector.click("Send back School span")
-    inspector.type("What's wrong?", " ")
-    inspector.click(css("dialog .danger"))
+    give_reason(inspector, " ")
     expect inspector.is_visible("Say what's wrong, in up to 500 characters.")
-    inspector.type("What's wrong?", "It sags over the road.")
-    inspector.click(css("dialog .danger"))
+    give_reason(inspector, "It sags over the road.")
     expect becomes_true(15s, () => crew.is_visible("To put right: It sags over the road."))
 
     act(team.salma, :finish, 4)
@@ -68,8 +68,7 @@ test "reopening first names the homes that will stop being ready" {
     expect tab.is_visible(
       "3 homes will stop being ready until it passes again: Chandni, Dulal, Eshita."
     )
-    tab.type("What's wrong?", "The storm has tilted it.")
-    tab.click(css("dialog .danger"))
+    give_reason(tab, "The storm has tilted it.")
     expect tab.texts(css(".fed-homes .badge")) == ["Cut off", "Cut off", "Cut off", "Open"]
     expect team.ready_homes() == ["Amena"] and tab.count(css("dialog")) == 0
 
@@ -101,8 +100,7 @@ test "Pass is stopped once if the job was redone while the screen was open" {
     act(team.rafiq, :finish, 13)
     tab.show()
     tab.click("Pass Habib")
-    expect tab.has_text(css("body"), "has changed since")
-      and row_for(team.nasrin, 13).status is :finished
+    expect is_stopped(tab) and row_for(team.nasrin, 13).status is :finished
     tab.click("Pass Habib")
     expect team.ready_homes() == ["Amena", "Habib"]
   })
@@ -142,7 +140,7 @@ test "on every screen, a reason that's being written outlasts the work on other 
     work_elsewhere(team)
     test_tabs.wait(15s)
     expect tab.value("What's wrong?") == "It sags." and tab.is_focused("What's wrong?")
-    tab.click(css("dialog .danger"))
+    send_reason(tab)
     expect row_for(team.nasrin, 10).fault == "It sags." and tab.count(css("dialog")) == 0
   })
 }

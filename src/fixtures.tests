@@ -1,17 +1,21 @@
-// The people and the village that the scenes share.
+// The people, the villages and the helpers that the scenes share.
 import calls { Edit, ExportCall, Seen }
 import tasks
+import test_tabs { BrowserTab, css }
 import server/scenarios { Reply, TestClient, wait }
 import ../share/order_terms { CrewHours, OrderTerms }
-import ../share/plans { Estimate, JobId, JobName, JobVersion, Kind, Plan }
+import ../share/plans { Estimate, JobId, JobName, JobVersion, Kind, Phone, Plan }
 import ./account { UserName, signed_in }
 import ./details
 import ./job { Step }
 import ./jobs { JobRow }
 import ./orders { Offer }
 import ./people { invited }
+import ./phones
 import ./planning
 import ./work
+
+// ## The team and its villages
 
 // Rafiq and Salma are the crew, and Nasrin inspects.
 pub data Team {
@@ -85,6 +89,8 @@ pub fn team_awaiting_orders() -> Team {
   team
 }
 
+// ## Calls to the server
+
 pub fn Team.add(self, kind: Kind, name: JobName, hours: Estimate, feeder: JobId?) {
   _ = @foreman.send(Server.planning.add(Plan { kind, name, hours, feeder }))
 }
@@ -113,13 +119,6 @@ pub fn Team.ending(self) -> ExportCall<()> {
   )
 }
 
-// two_worlds can't make up these calls by itself. They fit a village of one house, of 2 hours.
-pub fn try_to_change_order(outsider: TestClient) {
-  offer = Offer { homes: [1], used: 2.0 }
-  _ = outsider.post_call(Server.orders.issue(OrderTerms { hours: 2.0 }, Seen.of(offer)))
-  _ = outsider.post_call(Server.orders.end(Seen.of(1)))
-}
-
 pub fn Team.build(self, id: JobId) {
   act(@rafiq, :claim_job, id)
   act(@rafiq, :finish, id)
@@ -132,6 +131,10 @@ pub fn Team.complete(self, id: JobId) {
 
 pub fn Team.ready_homes(self) -> List<Text> {
   @foreman.send(Server.jobs.list()).rows.filter(row => row.status is :ready).map(row => row.name)
+}
+
+pub fn Team.helpers_on(self, id: JobId) -> List<Text> {
+  @nasrin.send(Server.details.of_job(id)).helpers
 }
 
 pub fn row_for(member: TestClient, id: JobId) -> JobRow {
@@ -162,6 +165,32 @@ pub fn step_call(step: Step, version: JobVersion) -> ExportCall<()> {
     :stop_helping => Server.work.stop_helping(seen)
   }
 }
+
+// two_worlds can't make up these calls by itself. They fit a village of one house, of 2 hours.
+pub fn try_to_change_village(outsiders: [TestClient], house: JobVersion) {
+  offer = Offer { homes: [house.id], used: 2.0 }
+  for outsider in outsiders {
+    _ = outsider.post_call(Server.phones.set(house.id, Edit<Phone>.of("", "017")))
+    _ = outsider.post_call(Server.planning.remove(Seen.of(house)))
+    _ = outsider.post_call(Server.orders.issue(OrderTerms { hours: 2.0 }, Seen.of(offer)))
+    _ = outsider.post_call(Server.orders.end(Seen.of(1)))
+  }
+}
+
+// ## On the page
+
+// Fills in and sends the form that Send back and Reopen ask with.
+pub fn give_reason(tab: BrowserTab, reason: Str) {
+  tab.type("What's wrong?", reason)
+  send_reason(tab)
+}
+
+pub fn send_reason(tab: BrowserTab) { tab.click(css("dialog .danger")) }
+
+// Whether the last press was stopped, because what it was about had changed.
+pub fn is_stopped(tab: BrowserTab) -> Bool { tab.has_text(css("body"), "has changed since") }
+
+// ## Races
 
 // How many milliseconds someone waits before they press. A mutation takes about nine in a scene, so
 // one can arrive at any point of another. A race test generates these, and the gate runs each

@@ -4,7 +4,6 @@ import server/scenarios { TestClient, becomes_true, kill, start }
 import ../share/plans { Plan }
 import ./activity
 import ./board
-import ./details
 import ./fixtures { Lag, Team, act, new_team, only_winner, race, rename, row_for, step_call }
 import ./job { Step }
 import ./main { play }
@@ -28,8 +27,6 @@ fn team_at_school() -> (Team, TestClient, Text) {
   (team, karim, karim_id)
 }
 
-fn Team.helpers(self) -> List<Text> { @nasrin.send(Server.details.of_job(2)).helpers }
-
 // The lines of the history since `team_at_school`, oldest first.
 fn Team.new_lines(self) -> List<Text> {
   events = @nasrin.send(Server.activity.recent(none, none)).events.filter(it => it.number > 11)
@@ -48,11 +45,11 @@ test "helpers are listed in the order that they started, and each start and stop
     for member in [karim, team.salma] { act(member, :help, 2) }
     kill()
     start([])
-    expect team.helpers() == ["karim", "salma"]
+    expect team.helpers_on(2) == ["karim", "salma"]
     act(karim, :stop_helping, 2)
-    expect team.helpers() == ["salma"]
+    expect team.helpers_on(2) == ["salma"]
     act(karim, :help, 2)
-    expect team.helpers() == ["salma", "karim"] and row_for(karim, 2).worker == "rafiq"
+    expect team.helpers_on(2) == ["salma", "karim"] and row_for(karim, 2).worker == "rafiq"
     expect team.new_lines() == [
       "karim began helping on School span",
       "salma began helping on School span",
@@ -75,7 +72,7 @@ test "only the crew and the foreman help, once each, on a job that someone else 
     expect team.refusal(team.salma, :help, 1) == "That job has already passed."
     expect team.new_lines() == ["salma began helping on School span"]
     act(team.foreman, :help, 2)
-    expect team.helpers() == ["salma", "Foreman"]
+    expect team.helpers_on(2) == ["salma", "Foreman"]
   })
 }
 
@@ -88,15 +85,15 @@ test "a helper takes none of the holder's steps, and stays listed until the job 
     }
 
     act(team.rafiq, :finish, 2)
-    expect team.helpers() == ["salma"]
+    expect team.helpers_on(2) == ["salma"]
     expect team.refusal(team.salma, :resume, 2) == "Someone else holds that job."
     expect team.refusal(team.salma, :stop_helping, 2).contains("That job is finished")
     expect team.refusal(karim, :help, 2).contains("That job is finished")
     each(act(team.nasrin, :send_back, 2), act(team.rafiq, :resume, 2))
-    expect team.helpers() == ["salma"] and row_for(karim, 2).worker == "rafiq"
+    expect team.helpers_on(2) == ["salma"] and row_for(karim, 2).worker == "rafiq"
     act(karim, :help, 2)
     act(team.salma, :stop_helping, 2)
-    expect team.helpers() == ["karim"]
+    expect team.helpers_on(2) == ["karim"]
   })
 }
 
@@ -106,9 +103,9 @@ test "handing a job back clears its helpers, with no line of its own" {
     for member in [team.salma, karim] { act(member, :help, 2) }
     act(team.rafiq, :hand_back, 2)
     expect team.new_lines()[2..] == ["rafiq handed back School span"]
-    expect row_for(karim, 2).status is :open and team.helpers() == []
+    expect row_for(karim, 2).status is :open and team.helpers_on(2) == []
     act(team.salma, :claim_job, 2)
-    expect team.helpers() == []
+    expect team.helpers_on(2) == []
   })
 }
 
@@ -118,9 +115,9 @@ test "a job keeps its helpers when it passes, and loses them when it's reopened"
     act(team.salma, :help, 2)
     act(team.rafiq, :finish, 2)
     act(team.nasrin, :pass, 2)
-    expect team.ready_homes() == ["Chandni"] and team.helpers() == ["salma"]
+    expect team.ready_homes() == ["Chandni"] and team.helpers_on(2) == ["salma"]
     act(team.foreman, :reopen, 2)
-    expect row_for(team.salma, 3).status is :cut_off and team.helpers() == []
+    expect row_for(team.salma, 3).status is :cut_off and team.helpers_on(2) == []
     expect team.new_lines()[3..] == ["Foreman reopened School span"]
   })
 }
@@ -181,7 +178,7 @@ test "two people who press Help at once are both listed, once each" (lags: [Lag;
     replies = race(lags, i => gang[i].post_call(call))
     expect replies[0].status() == 200
     _ = only_winner(replies[1..])
-    expect team.rafiq.send(Server.details.of_job(1)).helpers.sorted() == ["Foreman", "salma"]
+    expect team.helpers_on(1).sorted() == ["Foreman", "salma"]
   })
 }
 
@@ -198,8 +195,7 @@ test "help never stops the holder's press, and none is added after it" (lags: [L
     var listed = List<Text>()
     if replies[2].status() != 200 { listed.push("Foreman") }
     if replies[1].status() == 200 { listed.push("salma") }
-    expect team.rafiq.send(Server.details.of_job(1)).helpers
-      == if step is :finish { listed } else { [] }
+    expect team.helpers_on(1) == if step is :finish { listed } else { [] }
     events = team.rafiq.send(Server.activity.recent(1, none)).events
     expect events[0].person == "rafiq"
       and events.size == 3 + replies.count(reply => reply.status() == 200)
@@ -247,7 +243,7 @@ test "a press goes through though someone began helping while the screen was ope
     for tab in [holder, helper] { tab.show() }
     helper.click("Help on School span")
     holder.click("Finish School span")
-    expect row_for(karim, 2).status is :finished and team.helpers() == ["salma", "karim"]
+    expect row_for(karim, 2).status is :finished and team.helpers_on(2) == ["salma", "karim"]
   })
 }
 
@@ -270,7 +266,7 @@ test "My work has a job under Helping with just while it's claimed, and only its
     expect holder.texts(css(".in-hand a")) == ["School span"]
       and not holder.is_visible("Helping with")
     his.click("Stop helping on School span")
-    expect not his.is_visible("Helping with") and team.helpers() == ["salma"]
+    expect not his.is_visible("Helping with") and team.helpers_on(2) == ["salma"]
 
     holder.click("Finish School span")
     expect becomes_true(15s, () => not hers.is_visible("Helping with"))

@@ -2,7 +2,7 @@ import test_tabs { BrowserTab, css }
 import server/scenarios { becomes_true, kill, start }
 import ../share/order_terms { CrewHours }
 import ../share/plans { Plan }
-import ./fixtures { Lag, Team, act, new_team, race, rename, team_awaiting_orders }
+import ./fixtures { Lag, Team, act, is_stopped, new_team, race, rename, team_awaiting_orders }
 import ./activity
 import ./main { play }
 import ./people { invited }
@@ -425,7 +425,7 @@ test "Issue is refused once if the draft has changed, and the new one is shown" 
     }
 
     tab.click("Issue this order")
-    expect tab.has_text(css("body"), "has changed since") and standing(team) == "no order"
+    expect is_stopped(tab) and standing(team) == "no order"
     expect homes_shown(tab) == "Chandni Dulal Eshita Faruk"
     tab.click("Issue this order")
     expect standing(team) == "0 of 4 ready, jobs 5 6 7 8 9, 8.0 left of 8.0"

@@ -12,12 +12,13 @@ pub fn invited(name: Str, role: Role = :crew) -> (TestClient, Text) {
   (foreman, since) = (signed_in("foreman"), checkpoint())
   foreman.send(Server.people.invite(name, "{name}@example.com", role))
   anonymous().send(Server.reset.set_password(mailed_code(name, since), "a-password"))
-  (signed_in(name), id_of(foreman, name))
+  (signed_in(name), person_named(foreman, name).id)
 }
 
-fn id_of(staff: TestClient, name: Str) -> Text {
+// Someone's row under People, as the foreman `staff` is sent it.
+fn person_named(staff: TestClient, name: Str) -> Person {
   everyone = staff.send(Server.people.list())
-  copy (everyone.first_where(it => it.email == "{name}@example.com") else panic("not listed")).id
+  copy (everyone.first_where(it => it.email == "{name}@example.com") else panic("not listed"))
 }
 
 test "the foreman invites an inspector, moves them to the crew, and disables them"
@@ -52,8 +53,7 @@ test "a newcomer's board opens once the foreman lets them in" with scenarios, te
 }
 
 fn standing_of(name: Str) -> (Role, Bool) {
-  everyone = signed_in("foreman").send(Server.people.list())
-  person = everyone.first_where(it => it.email == "{name}@example.com") else panic("not listed")
+  person = person_named(signed_in("foreman"), name)
   (person.role, person.is_disabled)
 }
 
@@ -96,7 +96,7 @@ test "letting in someone whose invitation was withdrawn changes nothing" with sc
   play(() => {
     foreman = signed_in("foreman")
     foreman.send(Server.people.invite("karim", "karim@example.com", :waiting))
-    karim_id = id_of(foreman, "karim")
+    karim_id = person_named(foreman, "karim").id
     foreman.send(Server.people.withdraw(karim_id))
     expect foreman.send(Server.people.let_in(karim_id)) fails e
       and e.message.contains("changed nothing")
@@ -134,7 +134,7 @@ test "nobody but a foreman lists people, invites them or gives a role" with scen
 test "a foreman can disable another, even the first, but not themselves" with scenarios {
   play(() => {
     ((ann, ann_id), first) = (invited("ann", :foreman), signed_in("foreman"))
-    ann.send(Server.people.set_disabled(id_of(ann, "foreman"), true))
+    ann.send(Server.people.set_disabled(person_named(ann, "foreman").id, true))
     expect first.send(Server.people.list()) fails e and e.kind is :signed_out
     expect ann.send(Server.people.set_disabled(ann_id, true)) fails e and e.kind is :forbidden
   })

@@ -7,7 +7,7 @@ import ./account { signed_in }
 import ./details
 import ./fixtures {
   Lag, act, new_team, only_winner, race, row_for, team_at_work, team_awaiting_orders,
-  try_to_change_order,
+  try_to_change_village,
 }
 import ./main { play }
 import ./people
@@ -127,11 +127,8 @@ test "nothing tells the rest of the crew a household's number, even if they help
       () => team.foreman.post_call(setting(1, "01712-345678")),
       () => team.foreman.post_call(setting(1, "01898-765432")),
     )
-    seen = Seen.of(team.salma.send(Server.details.of_job(1)).row.version)
-    for outsider in [team.salma, anonymous()] {
-      _ = outsider.post_call(Server.planning.remove(seen))
-      try_to_change_order(outsider)
-    }
+    shown = team.salma.send(Server.details.of_job(1))
+    try_to_change_village([team.salma, anonymous()], shown.row.version)
   })
 }
 
@@ -171,8 +168,6 @@ test "nothing tells someone who once held a job the household's number" {
 
     if ending is :reopened { act(team.nasrin, :reopen, 1) }
     if ending is :taken_back { act(team.salma, :claim_job, 1) }
-    seen = Seen.of(row_for(team.foreman, 1).version)
-    _ = team.rafiq.post_call(Server.planning.remove(seen))
-    try_to_change_order(team.rafiq)
+    try_to_change_village([team.rafiq], row_for(team.foreman, 1).version)
   })
 }

@@ -1,24 +1,14 @@
 // Which changes stop a press, on a screen that was open while they were made.
-import test_tabs { BrowserTab, css }
+import test_tabs { BrowserTab }
 import server/scenarios { TestClient, wait }
 import ../share/plans { Plan }
-import ./details
-import ./fixtures { Team, act, new_team, row_for, team_awaiting_orders }
+import ./fixtures { Team, act, give_reason, is_stopped, new_team, row_for, team_awaiting_orders }
 import ./main { play }
 import ./people { invited }
 import ./job { Step }
 import ./activity
 
 with scenarios, test_tabs
-
-fn Team.helpers_on(self, id: Int) -> List<Text> { @nasrin.send(Server.details.of_job(id)).helpers }
-
-fn is_stopped(tab: BrowserTab) -> Bool { tab.has_text(css("body"), "has changed since") }
-
-fn give_reason(tab: BrowserTab) {
-  tab.type("What's wrong?", "Storm damage.")
-  tab.click(css("dialog .danger"))
-}
 
 test "Help and then Stop helping each work at once, on a screen that was open for the claim" {
   play(() => {
@@ -41,7 +31,7 @@ test "Claim works at once after one's own Reopen, on a screen that was open for 
     team.complete(2)
     wait(5s)
     tab.click("Reopen Amena")
-    give_reason(tab)
+    give_reason(tab, "Storm damage.")
     wait(5s)
     tab.click("Claim Amena")
     expect row_for(team.foreman, 2).worker == "Foreman" and not is_stopped(tab)
@@ -150,11 +140,11 @@ fn Watch.press(edit self, choice: Int, link: Link) {
   })
 
   @tab.click(button_for(step))
-  if has_reason { give_reason(@tab) }
+  if has_reason { give_reason(@tab, "Storm damage.") }
   if @overtaken.has(step) {
     expect @lines() == lines and is_stopped(@tab)
     wait(5s)
-    if has_reason { give_reason(@tab) } else { @tab.click(button_for(step)) }
+    if has_reason { give_reason(@tab, "Storm damage.") } else { @tab.click(button_for(step)) }
   }
 
   wait(5s)
