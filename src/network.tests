@@ -1,3 +1,22 @@
+// ## Networks that are built by hand
+
+pub fn network_of(nodes: [Node]) -> Network {
+  var lines = Network()
+  for node in nodes { lines.add(node) }
+  lines
+}
+
+// A pole or a span.
+pub fn line(feeder: Size?, effort: Int) -> Node {
+  Node { feeder, is_home: false, is_passed: false, effort_left: effort }
+}
+
+pub fn house(feeder: Size?, effort: Int) -> Node { Node { ..line(feeder, effort), is_home: true } }
+pub fn passed_line(feeder: Size?) -> Node { Node { ..line(feeder, 0), is_passed: true } }
+pub fn wired_house(feeder: Size) -> Node { Node { ..house(feeder, 0), is_passed: true } }
+
+// ## Networks that are generated
+
 // What a generated job is made from. `pick` chooses its feeder.
 pub data Seed { pick: u8, is_home: Bool, progress: u8, effort: u8 }
 
@@ -32,22 +51,11 @@ pub fn with_passes(original: Network, jobs: [Size], is_passed: Bool) -> Network 
   changed
 }
 
-fn passed(feeder: Size?, is_home: Bool = false) -> Node {
-  Node { feeder, is_home, is_passed: true, effort_left: 0 }
-}
+// ## Tests
 
 test "reopening one arm of a fork leaves the other arm ready" {
-  var fork = Network()
-  for node in [
-    passed(none),
-    passed(0),
-    passed(1, is_home: true),
-    passed(0),
-    passed(3, is_home: true),
-  ] {
-    fork.add(node)
-  }
-
+  fork =
+    network_of([passed_line(none), passed_line(0), wired_house(1), passed_line(0), wired_house(3)])
   expect fork.ready_homes() == [2, 4] and fork.route_to(4) == [0, 3, 4]
   expect fork.homes_fed_by(0) == [2, 4] and fork.homes_fed_by(1) == [2]
   expect with_passes(fork, [1], false).ready_homes() == [4]

@@ -1,17 +1,4 @@
-import ./network { Node, Seed, grown_from, with_passes }
-
-fn line(feeder: Size?, effort: Int) -> Node {
-  Node { feeder, is_home: false, is_passed: false, effort_left: effort }
-}
-
-fn house(feeder: Size?, effort: Int) -> Node { Node { ..line(feeder, effort), is_home: true } }
-fn wired_house(feeder: Size) -> Node { Node { ..house(feeder, 0), is_passed: true } }
-
-fn network_of(nodes: [Node]) -> Network {
-  var lines = Network()
-  for node in nodes { lines.add(node) }
-  lines
-}
+import ./network { Seed, grown_from, house, line, network_of, wired_house, with_passes }
 
 // Each path's end, number of homes and effort.
 fn figures(paths: [Path]) -> List<(Size, Size, Size)> {
