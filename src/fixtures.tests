@@ -119,6 +119,13 @@ pub fn Team.ending(self) -> ExportCall<()> {
   )
 }
 
+// The order's progress, as one of the crew is sent it.
+pub fn Team.order_standing(self) -> Text {
+  it = @salma.send(Server.orders.current()).order?.progress else return "no order"
+  left = if it.is_done { "done" } else { "jobs {it.jobs.map(id => "{id}").join(" ")}" }
+  "{it.ready} of {it.homes.size} ready, {left}, {it.hours_left} left of {it.hours_given}"
+}
+
 pub fn Team.build(self, id: JobId) {
   act(@rafiq, :claim_job, id)
   act(@rafiq, :finish, id)

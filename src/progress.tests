@@ -1,76 +1,66 @@
-// The work order, as its screen shows it.
-import test_tabs { css }
-import server/scenarios { becomes_true, wait }
+// How an order's progress follows the village.
+import server/scenarios { kill, start }
 import ../share/plans { Plan }
-import ./fixtures { act, rename, team_awaiting_orders }
+import ./fixtures { act, new_team, team_awaiting_orders }
 import ./main { play }
 import ./orders
-import ./people { invited }
 
-with scenarios, test_tabs
+with scenarios
 
-test "everyone who has been let in sees the order, and only the foreman can end it" {
+test "an order lasts through a restart, and counts only its own homes" {
   play(() => {
     team = team_awaiting_orders()
-    expect team.salma.open_tab("/order").is_visible("There's no work order at the moment.")
     team.issue(8.0)
-    wait(48h)
-    rename(team.foreman, "Karim")
-    for member in [team.salma, team.nasrin] {
-      tab = member.open_tab("/")
-      tab.click("Order")
-      expect tab.texts(css(".issued hgroup p"))[0]
-        .starts_with("Issued by Foreman (now Karim) on Mar 1, 2027")
-      expect tab.is_visible("0 of 5 ready")
-        and tab.is_visible("6 jobs and 8 h left, of the 8 h given")
-      expect tab.texts(css(".homes a")) == ["Habib", "Chandni", "Dulal", "Eshita", "Faruk"]
-      expect tab.texts(css(".to-build .job-number"))
-        == ["No. 5", "No. 6", "No. 7", "No. 8", "No. 9"]
-      expect tab.texts(css(".to-build .number")) == ["4 h", "1 h", "1 h", "1 h", "1 h"]
-      expect tab.texts(css(".to-inspect a")) == ["Habib"]
-      expect tab.count(css("main button, main input, .order-progress .badge")) == 0
-    }
+    kill()
+    start([])
+    expect team.order_standing() == "0 of 5 ready, jobs 4 5 6 7 8 9, 8.0 left of 8.0"
+    for id in [2, 5] { team.build(id) }
+    act(team.nasrin, :pass, 2)
+    expect team.order_standing() == "0 of 5 ready, jobs 4 5 6 7 8 9, 4.0 left of 8.0"
 
-    outside = invited("mal", :waiting).0.open_tab("/order")
-    expect outside.is_visible("The foreman hasn't let you in yet.")
-    expect not outside.received_text().contains("Habib")
-
-    office = team.foreman.open_tab("/order")
-    office.click("End the order")
-    office.click("End it")
-    expect office.is_visible("There's no work order at the moment.")
-  })
-}
-
-test "the screen follows the order until it's done, and past its hours" {
-  play(() => {
-    team = team_awaiting_orders()
-    team.issue(3.0)
-    tab = team.salma.open_tab("/order")
+    // Chandni is wired, but cut off until the School span passes.
+    team.complete(6)
     act(team.nasrin, :pass, 4)
-    team.complete(2)
-    expect becomes_true(15s, () => tab.is_visible("2 of 2 ready"))
-    expect tab.is_visible("Done") and tab.is_visible("0 jobs and 0 h left, of the 3 h given")
-
-    act(team.nasrin, :reopen, 1)
-    team.replan(1, plan => Plan { ..plan, hours: 3.5 })
-    expect becomes_true(15s, () => tab.is_visible("1 job and 3.5 h left, of the 3 h given"))
-    expect tab.is_visible("0 of 2 ready")
-      and tab.texts(css(".order-progress .badge")) == ["Over its hours"]
-    expect tab.texts(css(".homes .badge")) == ["Cut off", "Cut off"]
+    expect team.order_standing() == "1 of 5 ready, jobs 5 7 8 9, 3.0 left of 8.0"
   })
 }
 
-test "End is stopped if the order is replaced while the foreman is being asked" {
+test "a job that's reopened on the way to its homes joins an order that was done" {
   play(() => {
     team = team_awaiting_orders()
     team.issue(8.0)
-    tab = team.foreman.open_tab("/order")
-    tab.click("End the order")
-    team.issue(6.0)
-    wait(each(0s, 15s))
-    tab.click("End it")
-    expect tab.is_visible("0 of 3 ready")
-    expect team.salma.send(Server.orders.current()).order is not none
+    act(team.nasrin, :pass, 4)
+    for id in 5..=9 { team.complete(id) }
+    expect team.order_standing() == "5 of 5 ready, done, 0.0 left of 8.0"
+    act(team.nasrin, :reopen, 1)
+    expect team.order_standing() == "0 of 5 ready, jobs 1, 3.0 left of 8.0"
+    team.complete(1)
+    expect team.order_standing() == "5 of 5 ready, done, 0.0 left of 8.0"
+  })
+}
+
+test "an order follows removals, moves and edits" {
+  play(() => {
+    team = team_awaiting_orders()
+    team.issue(8.0)
+    team.remove(9)
+    team.replan(8, plan => Plan { ..plan, feeder: 10 })
+    expect team.order_standing() == "0 of 4 ready, jobs 4 5 6 7 10 8, 12.0 left of 8.0"
+    expect team.salma.send(Server.orders.current()).order?.progress.homes == [4, 6, 7, 8]
+
+    team.replan(8, plan => Plan { ..plan, kind: :pole })
+    expect team.order_standing() == "0 of 3 ready, jobs 4 5 6 7, 6.0 left of 8.0"
+    team.replan(8, plan => Plan { ..plan, kind: :home, hours: 2.5 })
+    expect team.order_standing() == "0 of 4 ready, jobs 4 5 6 7 10 8, 13.5 left of 8.0"
+  })
+}
+
+test "an order whose homes have all gone is done" {
+  play(() => {
+    team = new_team()
+    team.add(:home, "Amena", 2.0, none)
+    team.issue(3.0)
+    team.remove(1)
+    expect team.order_standing() == "0 of 0 ready, done, 0.0 left of 3.0"
   })
 }
