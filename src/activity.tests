@@ -48,3 +48,14 @@ test "a job's long history comes a page at a time, and skips nothing" {
     expect tab.count(css(".events p")) == 10
   })
 }
+
+test "the village's history goes back a page at a time, and skips nothing" {
+  play(() => {
+    team = new_team()
+    for number in 1..=12 { team.add(:pole, "P{number}", 1.0, none) }
+    tab = team.rafiq.open_tab("/work")
+    expect tab.texts(css(".events a")).join(" ") == "P12 P11 P10 P9 P8 P7 P6 P5 P4 P3"
+    tab.click("Older")
+    expect tab.texts(css(".events a")) == ["P2", "P1"] and not tab.is_visible("Older")
+  })
+}

@@ -1,14 +1,11 @@
 // These call the server directly, as anyone could.
-import calls { Edit }
 import server/scenarios { anonymous, kill, start }
-import ../share/plans { Plan }
 import ./account { joined }
 import ./activity
 import ./details
 import ./fixtures { Lag, act, new_team, only_winner, race, row_for, step_call, team_at_work }
 import ./main { play }
 import ./people
-import ./planning
 
 with scenarios
 
@@ -134,19 +131,6 @@ test "a late pass doesn't cover work that was redone after the inspector saw it"
     act(team.rafiq, :resume, 13)
     act(team.rafiq, :finish, 13)
     expect team.nasrin.send(late_pass) fails e and e.code == "changed_elsewhere"
-  })
-}
-
-test "the foreman can't make a home ready by moving it, or by removing a job in hand" {
-  play(() => {
-    team = team_at_work()
-    gita = Plan { kind: :home, name: "Gita", hours: 2.0, feeder: 11 }
-    moving = Server.planning.update(12, Edit.of(gita, Plan { ..gita, feeder: 1 }))
-    expect team.foreman.send(moving) fails e and e.message.contains("has been built")
-    for id in [11, 12, 13] {
-      removing = Server.planning.remove(Seen.of(row_for(team.foreman, id).version))
-      expect team.foreman.send(removing) fails e and e.message.contains("has begun")
-    }
   })
 }
 

@@ -1,7 +1,8 @@
+// The board, with its drawing and its recommendation.
 import test_tabs { css }
 import server/scenarios { becomes_true }
-import ./fixtures { act, new_team, row_for, send_reason, team_at_work, team_awaiting_orders }
-import ./main { play }
+import ../fixtures { act, new_team, row_for, send_reason, team_at_work, team_awaiting_orders }
+import ../main { play }
 
 with scenarios, test_tabs
 

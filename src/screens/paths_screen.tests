@@ -1,7 +1,8 @@
+// The ranking of the paths, and Looking ahead.
 import test_tabs { css }
 import server/scenarios
-import ./fixtures { new_team, team_at_work }
-import ./main { play }
+import ../fixtures { new_team, team_at_work }
+import ../main { play }
 
 with scenarios, test_tabs
 

@@ -1,13 +1,58 @@
-// Add jobs on a slow connection, where the foreman starts on the next job during a save.
+// Add jobs.
 import test_server { NetworkMode }
 import test_tabs { BrowserTab, css }
 import server/scenarios { wait }
-import ../share/plans { Kind }
-import ./fixtures { Team, row_for, team_awaiting_orders }
-import ./main { play }
-import ./jobs
+import ../../share/plans { Kind }
+import ../account { signed_in }
+import ../fixtures { Team, row_for, team_awaiting_orders }
+import ../jobs
+import ../main { play }
 
 with scenarios, test_tabs
+
+test "the foreman lists a line without choosing each feeder" {
+  play(() => {
+    foreman = signed_in("foreman")
+    tab = foreman.open_tab("/jobs")
+    expect tab.is_visible("The foreman hasn't listed any jobs yet.")
+    tab.click("Add jobs")
+    tab.click("Cable span")
+    for (name, hours) in [
+      ("Road span", "4"), ("Road pole", "3"), ("আমেনা বেগম", "1.5"), ("Babul", ""),
+    ] {
+      tab.type("Name", name)
+      if hours != "" { tab.type("Estimated hours", hours) }
+      tab.click("Add job")
+    }
+
+    listed = foreman.send(Server.jobs.list()).rows
+    expect listed.map(row => "{row.name}, {row.kind.name}, {row.hours}, from {row.feeder_name}")
+      == [
+        "Road span, span, 4.0, from Supply",
+        "Road pole, pole, 3.0, from Road span",
+        "আমেনা বেগম, home, 1.5, from Road pole",
+        "Babul, home, 1.5, from Road pole",
+      ]
+  })
+}
+
+test "a wrong estimate is explained, and the job is then added once, whatever the network does" {
+  play(() => {
+    foreman = signed_in("foreman")
+    tab = foreman.open_tab("/jobs/new")
+    tab.type("Name", "Road pole")
+    tab.type("Estimated hours", "0")
+    tab.click("Add job")
+    expect tab.is_visible("Enter from 0.1 to 999 hours.") and tab.value("Name") == "Road pole"
+    tab.type("Estimated hours", "3")
+    tab.set_network(each(:lost_request(1), :lost_reply(1)))
+    tab.click("Add job")
+    wait(45s)
+    expect foreman.send(Server.jobs.list()).rows.size == 1 and tab.value("Name") == ""
+  })
+}
+
+// ## On a slow connection, where the foreman starts on the next job during a save
 
 // Returns the foreman's tab, just after a press of Add job whose save hasn't ended.
 fn Team.start_adding(

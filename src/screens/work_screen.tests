@@ -1,7 +1,9 @@
+// My work.
 import test_tabs { BrowserTab, css }
 import server/scenarios { kill, start }
-import ./fixtures { new_team, team_at_work, team_awaiting_orders }
-import ./main { play }
+import ../agenda
+import ../fixtures { new_team, team_at_work, team_awaiting_orders }
+import ../main { play }
 
 with scenarios, test_tabs
 
@@ -74,17 +76,6 @@ test "a long order fills all eight places in the drawing's order, and ending it 
       and wiring.suggested.map(it => it.row.id) == [2, 3, 5, 6, 7, 8, 9, 10]
     team.foreman.send(team.ending())
     expect team.salma.send(Server.agenda.mine()) == before
-  })
-}
-
-test "the village's history goes back a page at a time, and skips nothing" {
-  play(() => {
-    team = new_team()
-    for number in 1..=12 { team.add(:pole, "P{number}", 1.0, none) }
-    tab = team.rafiq.open_tab("/work")
-    expect tab.texts(css(".events a")).join(" ") == "P12 P11 P10 P9 P8 P7 P6 P5 P4 P3"
-    tab.click("Older")
-    expect tab.texts(css(".events a")) == ["P2", "P1"] and not tab.is_visible("Older")
   })
 }
 

@@ -1,12 +1,14 @@
 // Which changes stop a press, on a screen that was open while they were made.
 import test_tabs { BrowserTab }
-import server/scenarios { TestClient, wait }
-import ../share/plans { Plan }
-import ./fixtures { Team, act, give_reason, is_stopped, new_team, row_for, team_awaiting_orders }
-import ./main { play }
-import ./people { invited }
-import ./job { Step }
-import ./activity
+import server/scenarios { TestClient, becomes_true, wait }
+import ../../share/plans { Plan }
+import ../activity
+import ../fixtures {
+  Team, act, give_reason, is_stopped, new_team, row_for, team_at_work, team_awaiting_orders,
+}
+import ../job { Step }
+import ../main { play }
+import ../people { invited }
 
 with scenarios, test_tabs
 
@@ -70,6 +72,33 @@ test "finishing a job again still stops Pass once" {
     wait(5s)
     tab.click("Pass Habib")
     expect team.ready_homes() == ["Habib"]
+  })
+}
+
+test "Pass is stopped once if the job was redone while the screen was open" {
+  play(() => {
+    team = team_at_work()
+    tab = team.nasrin.open_tab("/jobs/13")
+    tab.hide()
+    act(team.rafiq, :resume, 13)
+    act(team.rafiq, :finish, 13)
+    tab.show()
+    tab.click("Pass Habib")
+    expect is_stopped(tab) and row_for(team.nasrin, 13).status is :finished
+    tab.click("Pass Habib")
+    expect team.ready_homes() == ["Amena", "Habib"]
+  })
+}
+
+test "someone whose claim is overtaken is told, and sees who has the job" {
+  play(() => {
+    team = team_at_work()
+    slow = team.rafiq.open_tab("/jobs/3")
+    slow.set_network(:late_request(2s))
+    slow.click("Claim Babul")
+    act(team.salma, :claim_job, 3)
+    expect becomes_true(15s, () => slow.is_visible("That job has already been claimed."))
+    expect becomes_true(15s, () => slow.is_visible("House wiring · job 3 · about 2.5 h · salma"))
   })
 }
 
