@@ -1,6 +1,6 @@
 import test_tabs { css }
 import server/scenarios
-import ./fixtures { act, new_team, rename }
+import ./fixtures { act, new_team, rename, team_awaiting_orders }
 import ./job { Step }
 import ./main { play }
 
@@ -57,5 +57,16 @@ test "the village's history goes back a page at a time, and skips nothing" {
     expect tab.texts(css(".events a")).join(" ") == "P12 P11 P10 P9 P8 P7 P6 P5 P4 P3"
     tab.click("Older")
     expect tab.texts(css(".events a")) == ["P2", "P1"] and not tab.is_visible("Older")
+  })
+}
+
+test "a job's removal stays in the history, and its link says that the job has gone" {
+  play(() => {
+    team = team_awaiting_orders()
+    team.remove(12)
+    tab = team.foreman.open_tab("/work")
+    expect tab.texts(css(".events p"))[0] == "Foreman removed Clinic"
+    tab.click(css(".events li:first-child a"))
+    expect tab.is_visible("That job isn't on the list. It may have been removed.")
   })
 }

@@ -89,6 +89,15 @@ pub fn team_awaiting_orders() -> Team {
   team
 }
 
+// "House 1" to "House 60" are open, take 1 hour each, and are fed from the supply.
+pub fn team_with_sixty_houses() -> Team {
+  team = new_team()
+  for number in 1..=60 { team.add(:home, "House {number}", 1.0, none) }
+  team
+}
+
+pub fn first_houses(count: Size) -> List<Text> { List.filled_by(count, i => "House {i + 1}") }
+
 // ## Calls to the server
 
 pub fn Team.add(self, kind: Kind, name: JobName, hours: Estimate, feeder: JobId?) {

@@ -1,7 +1,7 @@
 import test_tabs { BrowserTab, css, open_tab }
 import server/scenarios { TestClient, anonymous, becomes_true, checkpoint, wait }
 import ./account { join_by_form, mailed_code, signed_in }
-import ./fixtures { Lag, race }
+import ./fixtures { Lag, act, race, row_for, team_awaiting_orders }
 import ./main { play }
 import ./people
 import ./reset
@@ -58,6 +58,63 @@ fn standing_of(name: Str) -> (Role, Bool) {
 }
 
 fn changed_nothing(tab: BrowserTab) -> Bool { tab.has_text(css("body"), "That changed nothing") }
+
+test "someone who is disabled keeps their jobs, and comes back as they were"
+    with scenarios, test_tabs {
+  play(() => {
+    team = team_awaiting_orders()
+    act(team.rafiq, :claim_job, 5)
+    office = team.foreman.open_tab("/people")
+    office.click("Change rafiq@example.com")
+    office.click("Disable")
+    expect anonymous().send(Server.account.sign_in("rafiq@example.com", "a-password")) fails _
+    span = row_for(team.salma, 5)
+    expect span.worker == "rafiq" and span.steps == [:help]
+    act(team.foreman, :hand_back, 5)
+    act(team.salma, :claim_job, 5)
+
+    office.click("Change rafiq@example.com")
+    office.click("Enable")
+    rafiq = signed_in("rafiq")
+    expect rafiq.send(Server.account.me()).role is :crew
+    act(rafiq, :resume, 4)
+    expect row_for(rafiq, 4).status is :claimed and row_for(rafiq, 5).worker == "salma"
+  })
+}
+
+test "the foreman is asked before making another foreman" with scenarios, test_tabs {
+  play(() => {
+    office = team_awaiting_orders().foreman.open_tab("/people")
+    for (answer, role) in [("Cancel", Role.crew), ("OK", Role.foreman)] {
+      office.click("Change salma@example.com")
+      office.click("Make foreman")
+      expect office.is_visible("Make salma a foreman?")
+      office.click(answer)
+      expect standing_of("salma") == (role, false)
+    }
+  })
+}
+
+test "withdrawing an invitation takes it off the list, and ends its link"
+    with scenarios, test_tabs {
+  play(() => {
+    (office, since) = (team_awaiting_orders().foreman.open_tab("/people"), checkpoint())
+    office.type("Their name", "Karim")
+    office.type("Their email", "karim@example.com")
+    office.click("Invite")
+    code = mailed_code("karim", since)
+    expect office.texts(css(`tr:has([aria-label="Change karim@example.com"]) .badge`))
+      == ["crew", "invited"]
+    office.click("Change karim@example.com")
+    office.click("Withdraw the invitation")
+    expect not office.has_text(css("table"), "Karim")
+
+    link = open_tab("/reset#{code}", browser: "Karim's phone")
+    link.type("Password", "a-password")
+    link.click("Set password")
+    expect link.has_text(css("body"), "This link has been used or has expired.")
+  })
+}
 
 test "a late Let in as crew leaves an inspector alone, and Make crew then works"
     with scenarios, test_tabs {

@@ -55,6 +55,17 @@ test "a number that can't be dialed is shown with no link" with test_tabs {
   })
 }
 
+test "a number in Bangla digits is refused, with an example" with test_tabs {
+  play(() => {
+    foreman = team_awaiting_orders().foreman
+    tab = foreman.open_tab("/jobs/3")
+    tab.type("Household's phone", "০১৭১২")
+    tab.click("Save number")
+    expect tab.is_visible("Enter a number such as 01712-345678.")
+    expect babul(foreman) == "home, 3.0, no number"
+  })
+}
+
 test "only the foreman sets a number, and only for a house" {
   play(() => {
     team = team_at_work()

@@ -52,6 +52,26 @@ test "a wrong estimate is explained, and the job is then added once, whatever th
   })
 }
 
+test "a name or a note that's too long is explained, and stays in its field" {
+  play(() => {
+    team = team_awaiting_orders()
+    tab = team.foreman.open_tab("/jobs/new")
+    tab.type("Name", "N".repeat(61))
+    tab.type("Estimated hours", "3")
+    tab.type("Note for the crew", "n".repeat(501))
+    tab.click("Add job")
+    expect tab.texts(css(".field-error"))
+      == ["Enter a name of up to 60 characters.", "Keep the note to 500 characters."]
+    expect tab.value("Name") == "N".repeat(61) and tab.value("Note for the crew") == "n".repeat(501)
+
+    tab.type("Name", "N".repeat(60))
+    tab.type("Note for the crew", "n".repeat(500))
+    tab.click("Add job")
+    added = row_for(team.foreman, 13)
+    expect added.name == "N".repeat(60) and added.note == "n".repeat(500)
+  })
+}
+
 // ## On a slow connection, where the foreman starts on the next job during a save
 
 // Returns the foreman's tab, just after a press of Add job whose save hasn't ended.

@@ -1,7 +1,11 @@
 // The board, with its drawing and its recommendation.
 import test_tabs { css }
 import server/scenarios { becomes_true }
-import ../fixtures { act, new_team, row_for, send_reason, team_at_work, team_awaiting_orders }
+import ../../share/plans { Plan }
+import ../fixtures {
+  act, first_houses, new_team, row_for, send_reason, team_at_work, team_awaiting_orders,
+  team_with_sixty_houses,
+}
 import ../main { play }
 
 with scenarios, test_tabs
@@ -41,6 +45,21 @@ test "each line in the drawing starts where its feeder ends" {
   })
 }
 
+test "the drawing shortens long names, but not in a link's label" {
+  play(() => {
+    team = team_awaiting_orders()
+    team.replan(2, plan => Plan { ..plan, name: "Abdurrahman Chowdhury" })
+    team.replan(5, plan => Plan { ..plan, name: "Primary school road span" })
+    tab = team.salma.open_tab("/")
+    (house, span) = (`.job[href="/jobs/2"]`, `.job[href="/jobs/5"]`)
+    expect tab.texts(css("{house} text")) == ["Abdurrah…", "Chowdhury"]
+    lines = tab.bounding_boxes(css("{house} text"))
+    expect lines[0].y < lines[1].y
+    expect tab.texts(css("{span} text")) == ["Primary school ro…"]
+    expect tab.attribute(css(house), "aria-label") == "Abdurrahman Chowdhury: Open"
+  })
+}
+
 test "the board ranks the paths, and marks the jobs and homes of the one that's picked" {
   play(() => {
     team = team_at_work()
@@ -62,6 +81,13 @@ test "the board ranks the paths, and marks the jobs and homes of the one that's 
     // Once that path is done, the board goes back to the best one.
     for id in [4, 9] { team.complete(id) }
     expect becomes_true(15s, () => tab.texts(css(".marked .job")) == ["Habib"])
+  })
+}
+
+test "Best paths lists only the first five" {
+  play(() => {
+    tab = team_with_sixty_houses().salma.open_tab("/")
+    expect tab.texts(css(".best-paths strong")) == first_houses(5)
   })
 }
 

@@ -1,7 +1,9 @@
 // The form where the foreman drafts an order, and issues it.
 import test_tabs { BrowserTab, css }
 import server/scenarios { becomes_true }
-import ../fixtures { act, is_stopped, new_team, rename, team_awaiting_orders }
+import ../fixtures {
+  act, is_stopped, new_team, rename, team_awaiting_orders, team_with_sixty_houses,
+}
 import ../main { play }
 
 with scenarios, test_tabs
@@ -153,6 +155,29 @@ test "the pickers offer the homes that aren't ready, and the jobs that haven't p
     tab.press("escape")
     tab.type("Jobs to leave out", "no. 1")
     expect tab.texts(css("[role=option]")) == ["Ghat span (no. 10)", "Clinic (no. 12)"]
+  })
+}
+
+test "a picker offers the first 50 that match" {
+  play(() => {
+    tab = team_with_sixty_houses().foreman.open_tab("/order")
+    tab.type("Promised homes", "House")
+    expect tab.texts(css("[role=option]")) == List.filled_by(50, i => "House {i + 1} (no. {i + 1})")
+    tab.type("Promised homes", "House 60")
+    expect tab.texts(css("[role=option]")) == ["House 60 (no. 60)"]
+  })
+}
+
+test "a promised home that's removed leaves the form and the draft" {
+  play(() => {
+    team = team_awaiting_orders()
+    tab = team.foreman.open_tab("/order")
+    pick(tab, "Promised homes", "Clinic")
+    draft_for(tab, "9")
+    expect homes_shown(tab) == "Habib Gita Clinic" and tab.is_visible(Picker.promised.chip)
+    team.remove(12)
+    expect becomes_true(15s, () => homes_shown(tab) == "Habib Chandni Dulal Eshita Faruk")
+    expect tab.is_visible("8 h used, 1 h spare") and not tab.is_visible(Picker.promised.chip)
   })
 }
 

@@ -1,7 +1,7 @@
 // The table of jobs.
 import test_tabs { css }
 import server/scenarios
-import ../fixtures { team_at_work }
+import ../fixtures { team_at_work, team_awaiting_orders }
 import ../main { play }
 
 with scenarios, test_tabs
@@ -30,5 +30,14 @@ test "the table has each job's feeder, estimate, homes, status and worker" {
     expect not tab.is_visible("Add jobs")
     tab.visit("/jobs/new")
     expect tab.is_visible("Only the foreman can change the list of jobs.")
+  })
+}
+
+test "a search finds the jobs that have the name, and those that they feed directly" {
+  play(() => {
+    tab = team_awaiting_orders().salma.open_tab("/jobs")
+    tab.type(css("input[type=search]"), "Ghat")
+    test_tabs.wait(1s)
+    expect tab.texts(css("tbody a")) == ["Ghat span", "Gita", "Clinic"]
   })
 }

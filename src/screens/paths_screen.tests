@@ -1,7 +1,7 @@
 // The ranking of the paths, and Looking ahead.
 import test_tabs { css }
 import server/scenarios
-import ../fixtures { new_team, team_at_work }
+import ../fixtures { first_houses, new_team, team_at_work, team_with_sixty_houses }
 import ../main { play }
 
 with scenarios, test_tabs
@@ -37,6 +37,14 @@ test "looking ahead counts the School span once, so Faruk drops below Babul" {
       style = tab.attribute(css(".turns li:nth-child(2) .lit-bar span:nth-child({i + 1})"), "style")
       expect style is some(text) and text.contains(width)
     }
+  })
+}
+
+test "looking ahead stops after ten paths" {
+  play(() => {
+    tab = team_with_sixty_houses().rafiq.open_tab("/paths?tab=ahead")
+    expect tab.texts(css(".turns a")) == first_houses(10)
+    expect tab.texts(css(".so-far p")).last() == "10 of 60 ready after 10 h"
   })
 }
 
