@@ -1,13 +1,38 @@
-// The tests behind the rules in state.stet. They're written apart from access.stet on purpose, so
-// that one slip can't change both.
+// The conditions behind the rules in state.stet. They're written apart from access.stet on purpose,
+// so that one slip can't change both.
 part of state
+
+// ## The list of jobs
 
 fn keeps_plans(before: State, after: State) -> Bool {
   after.jobs.all_changes(before.jobs, (_, was, now) => was?.plan == now?.plan)
 }
 
+// Otherwise a passed house could be moved to a live pole, and be ready on a connection that nobody
+// has inspected.
+fn keeps_built_work(before: State, after: State) -> Bool {
+  after.jobs.all_changes(before.jobs, (_, was, now) => {
+    (some(earlier), some(later)) = (was, now) else return true
+    is_in_place = earlier.plan.feeder == later.plan.feeder and earlier.plan.kind == later.plan.kind
+    is_in_place or earlier.stage is :open | :claimed(_)
+  })
+}
+
+fn removes_only_open_jobs(before: State, after: State) -> Bool {
+  after.jobs.all_changes(before.jobs, (_, was, now) => now is not none or was?.stage is some(:open))
+}
+
+// The counter never goes back, and it has passed every number that was ever given out.
+fn uses_new_numbers(before: State, after: State) -> Bool {
+  after.last_job_id >= before.last_job_id and after.jobs.all_changes(before.jobs, (id, was, _) => {
+    was is not none or before.last_job_id < id <= after.last_job_id
+  })
+}
+
+// ## Steps
+
 // A job starts out open.
-fn moves_in_order(before: State, after: State, person: Str, role: Role) -> Bool {
+fn moves_in_sequence(before: State, after: State, person: Str, role: Role) -> Bool {
   after.jobs.all_changes(before.jobs, (_, was, now) => {
     later = now else return true
     earlier = was else return later.stage is :open
@@ -46,6 +71,17 @@ fn keeps_workers(before: State, after: State) -> Bool {
   })
 }
 
+fn reopens_alone(before: State, after: State) -> Bool {
+  after.jobs.all_changes(before.jobs, (id, was, now) => {
+    (some(earlier), some(later)) = (was, now) else return true
+    is_reopened = earlier.stage is :passed(_, _) and later.stage is not :passed(_, _)
+    if not is_reopened { return true }
+    later.plan == earlier.plan and after.jobs.all_changes(before.jobs, (other, _, _) => other == id)
+  })
+}
+
+// ## Helping
+
 // Job's own type says that an open job has no helpers.
 fn changes_only_own_help(before: State, after: State, person: Text, role: Role) -> Bool {
   after.jobs.all_changes(before.jobs, (_, was, now) => {
@@ -71,35 +107,12 @@ fn helps_alone(before: State, after: State) -> Bool {
   })
 }
 
-// Otherwise a passed house could be moved to a live pole, and be ready on a connection that nobody
-// has inspected.
-fn keeps_built_work(before: State, after: State) -> Bool {
-  after.jobs.all_changes(before.jobs, (_, was, now) => {
-    (some(earlier), some(later)) = (was, now) else return true
-    is_in_place = earlier.plan.feeder == later.plan.feeder and earlier.plan.kind == later.plan.kind
-    is_in_place or earlier.stage is :open | :claimed(_)
-  })
+// Whether someone has started or stopped helping.
+fn is_help(earlier: Job, later: Job) -> Bool {
+  later.stage == earlier.stage and later.helpers != earlier.helpers
 }
 
-fn reopens_alone(before: State, after: State) -> Bool {
-  after.jobs.all_changes(before.jobs, (id, was, now) => {
-    (some(earlier), some(later)) = (was, now) else return true
-    is_reopened = earlier.stage is :passed(_, _) and later.stage is not :passed(_, _)
-    if not is_reopened { return true }
-    later.plan == earlier.plan and after.jobs.all_changes(before.jobs, (other, _, _) => other == id)
-  })
-}
-
-fn removes_only_open_jobs(before: State, after: State) -> Bool {
-  after.jobs.all_changes(before.jobs, (_, was, now) => now is not none or was?.stage is some(:open))
-}
-
-// The counter never goes back, and it has passed every number that was ever given out.
-fn uses_new_numbers(before: State, after: State) -> Bool {
-  after.last_job_id >= before.last_job_id and after.jobs.all_changes(before.jobs, (id, was, _) => {
-    was is not none or before.last_job_id < id <= after.last_job_id
-  })
-}
+// ## The history
 
 fn records_changes(before: State, after: State, person: Str) -> Bool {
   after.jobs.all_changes(before.jobs, (id, was, now) => {
@@ -116,11 +129,6 @@ fn records_changes(before: State, after: State, person: Str) -> Bool {
 fn State.line_for(self, was: Job?, now: Job?) -> Int {
   later = now else return @history.size()
   if was is some(earlier) and is_help(earlier, later) { @history.size() } else { later.revision }
-}
-
-// Whether someone has started or stopped helping.
-fn is_help(earlier: Job, later: Job) -> Bool {
-  later.stage == earlier.stage and later.helpers != earlier.helpers
 }
 
 // Each new line has to be the one for its job's change, so no change gets a second line.
@@ -164,12 +172,14 @@ fn gives_reason(event: Event, now: Job?) -> Bool {
   not event.fault.is_blank() and now?.fault == event.fault
 }
 
+// ## Phone numbers
+
 // So a number is never lost as a side effect of something else that the foreman does.
 fn changes_phones_alone(before: State, after: State) -> Bool {
   after.phones.all_changes(before.phones, (id, _, _) => {
     if before.jobs.has(id) and not after.jobs.has(id) { return true }
     keeps_jobs_and_history(before, after)
-      and keeps_order(before, after)
+      and keeps_work_order(before, after)
       and after.phones.all_changes(before.phones, (other, _, _) => other == id)
   })
 }
@@ -182,7 +192,9 @@ fn strands_no_phone(before: State, after: State) -> Bool {
   })
 }
 
-fn keeps_order(before: State, after: State) -> Bool {
+// ## The work order
+
+fn keeps_work_order(before: State, after: State) -> Bool {
   after.last_order_number == before.last_order_number
     and after.orders.all_changes(before.orders, (_, _, _) => false)
 }
@@ -193,13 +205,15 @@ fn keeps_jobs_and_history(before: State, after: State) -> Bool {
 }
 
 // A new order has a new number, so a late End can't take it for the one that it replaced.
-fn replaces_orders_whole(before: State, after: State) -> Bool {
+fn replaces_work_order_whole(before: State, after: State) -> Bool {
   (was, now) = (before.last_order_number, after.last_order_number)
   (now == was or (now > was and not after.orders.has(was)))
     and after.orders.all_changes(before.orders, (number, _, order) => {
       order is none or (number == now and now > was)
     })
 }
+
+// ## Feeders
 
 fn has_sound_feeders(before: State, after: State) -> Bool {
   after.jobs.all_new_values(

@@ -2,6 +2,7 @@
 // private to this module, so other code reaches them only through access.stet.
 part access
 part changes
+part loops
 part rules
 
 import calls
@@ -69,119 +70,137 @@ pub State is saved_state.Stored {
   keeps_jobs = true
   staff_role = Role.foreman.rank()
 
-  // Each `proved require` is proved for every mutation, including any that's added later.
+  // Each `keeps_rule` is checked on every change, and its `proved require` is proved for every
+  // mutation, including any that's added later. rules.stet has the conditions, under these
+  // headings.
   fn rules(before: State, after: State, edit tx: saved_state.Tx) {
     // A new table won't compile until it's listed here, which is the time to give it a rule.
     State { names, jobs: _, history, phones, last_job_id: _, orders: _, last_order_number: _ } =
       after
     role = roles.with_rank(tx.role)
 
+    // ## People's names
+
     only_own_name = names.all_changes(before.names, (id, _, _) => id == tx.user_id)
     tx.guard_rule("only the foreman sets someone else's name", role is :foreman or only_own_name)
 
-    kept_plans = tx.keeps_rule(
+    // ## The list of jobs
+
+    only_foreman_plans = tx.keeps_rule(
       "only the foreman adds, edits or removes a job",
       role is :foreman or keeps_plans(before, after),
     )
-    proved require kept_plans
+    proved require only_foreman_plans
 
-    kept_order = tx.keeps_rule(
+    built_work_stays =
+      tx.keeps_rule("built work stays where it was built", keeps_built_work(before, after))
+    proved require built_work_stays
+
+    only_open_jobs_go =
+      tx.keeps_rule("a job is removed only while it's open", removes_only_open_jobs(before, after))
+    proved require only_open_jobs_go
+
+    job_numbers_are_new =
+      tx.keeps_rule("a job's number is never used again", uses_new_numbers(before, after))
+    proved require job_numbers_are_new
+
+    // ## Steps
+
+    steps_are_in_sequence = tx.keeps_rule(
       "each step is taken in order, by the right person",
-      moves_in_order(before, after, tx.user_id, role),
+      moves_in_sequence(before, after, tx.user_id, role),
     )
-    proved require kept_order
+    proved require steps_are_in_sequence
 
-    kept_not_own = tx.keeps_rule(
+    nobody_passes_own_work = tx.keeps_rule(
       "nobody passes their own work",
       passes_only_others_work(before, after, tx.user_id),
     )
-    proved require kept_not_own
+    proved require nobody_passes_own_work
 
-    kept_workers =
+    workers_are_remembered =
       tx.keeps_rule("a job never forgets who worked on it", keeps_workers(before, after))
-    proved require kept_workers
+    proved require workers_are_remembered
 
-    kept_helpers = tx.keeps_rule(
-      "people start and stop only their own help, while the job is claimed",
-      changes_only_own_help(before, after, tx.user_id, role),
-    )
-    proved require kept_helpers
-
-    kept_rest = tx.keeps_rule(
-      "helping changes nothing else about that job, or any other",
-      helps_alone(before, after),
-    )
-    proved require kept_rest
-
-    kept_in_place =
-      tx.keeps_rule("built work stays where it was built", keeps_built_work(before, after))
-    proved require kept_in_place
-
-    kept_others = tx.keeps_rule(
+    reopening_comes_alone = tx.keeps_rule(
       "reopening a job changes neither its plan nor any other job",
       reopens_alone(before, after),
     )
-    proved require kept_others
+    proved require reopening_comes_alone
 
-    kept_begun =
-      tx.keeps_rule("a job is removed only while it's open", removes_only_open_jobs(before, after))
-    proved require kept_begun
+    // ## Helping
 
-    kept_numbers =
-      tx.keeps_rule("a job's number is never used again", uses_new_numbers(before, after))
-    proved require kept_numbers
+    only_own_help_changes = tx.keeps_rule(
+      "people start and stop only their own help, while the job is claimed",
+      changes_only_own_help(before, after, tx.user_id, role),
+    )
+    proved require only_own_help_changes
 
-    kept_record =
+    helping_comes_alone = tx.keeps_rule(
+      "helping changes nothing else about that job, or any other",
+      helps_alone(before, after),
+    )
+    proved require helping_comes_alone
+
+    // ## The history
+
+    changes_are_recorded =
       tx.keeps_rule("every change to a job is recorded", records_changes(before, after, tx.user_id))
-    proved require kept_record
+    proved require changes_are_recorded
 
-    kept_truth = tx.keeps_rule(
+    history_is_true = tx.keeps_rule(
       "each line of the history says what happened",
       records_truly(before, after, role, tx.now),
     )
-    proved require kept_truth
+    proved require history_is_true
 
-    kept_history = tx.keeps_rule(
+    history_is_fixed = tx.keeps_rule(
       "the history is never changed",
       history.all_old_rows(before.history, _ => false),
     )
-    proved require kept_history
+    proved require history_is_fixed
 
-    kept_phones = tx.keeps_rule(
+    // ## Phone numbers
+
+    only_foreman_changes_phones = tx.keeps_rule(
       "only the foreman changes a phone number",
       role is :foreman or phones.all_changes(before.phones, (_, _, _) => false),
     )
-    proved require kept_phones
+    proved require only_foreman_changes_phones
 
-    kept_phones_apart = tx.keeps_rule(
+    phone_change_comes_alone = tx.keeps_rule(
       "a phone number is changed only by itself, unless its job is removed",
       changes_phones_alone(before, after),
     )
-    proved require kept_phones_apart
+    proved require phone_change_comes_alone
 
-    kept_with_house =
+    phones_stay_with_houses =
       tx.keeps_rule("no phone number is left behind by its house", strands_no_phone(before, after))
-    proved require kept_with_house
+    proved require phones_stay_with_houses
 
-    kept_orders = tx.keeps_rule(
+    // ## The work order
+
+    only_foreman_changes_work_order = tx.keeps_rule(
       "only the foreman issues or ends an order",
-      role is :foreman or keeps_order(before, after),
+      role is :foreman or keeps_work_order(before, after),
     )
-    proved require kept_orders
+    proved require only_foreman_changes_work_order
 
-    kept_apart = tx.keeps_rule(
+    work_order_leaves_jobs_alone = tx.keeps_rule(
       "issuing or ending an order changes no job, and adds no line to the history",
-      keeps_order(before, after) or keeps_jobs_and_history(before, after),
+      keeps_work_order(before, after) or keeps_jobs_and_history(before, after),
     )
-    proved require kept_apart
+    proved require work_order_leaves_jobs_alone
 
-    kept_as_issued = tx.keeps_rule(
+    work_order_stays_as_issued = tx.keeps_rule(
       "an order stays as it was issued, until it's ended or replaced",
-      replaces_orders_whole(before, after),
+      replaces_work_order_whole(before, after),
     )
-    proved require kept_as_issued
+    proved require work_order_stays_as_issued
 
-    // These two would be slow to test on each change, so they're only proved.
+    // ## Readiness
+
+    // These two would be slow to check on each change, so they're only proved.
     if not tx.skips_proof {
       spec (was, now) = (before.saved_jobs(), after.saved_jobs())
       proof readiness.readiness_follows_passes(was, now)
@@ -198,16 +217,17 @@ pub State is saved_state.Stored {
     }
   }
 
+  // These are about the feeders. A start also checks them, on rows that another release saved.
   fn invariants(before: State, after: State, edit checks: saved_state.Checks) {
-    kept_feeders = checks.keeps_rule(
+    feeders_are_sound = checks.keeps_rule(
       "a job's feeder is a pole or a span on the list",
       has_sound_feeders(before, after),
     )
-    proved require kept_feeders
+    proved require feeders_are_sound
 
-    kept_supplied =
+    jobs_reach_supply =
       checks.keeps_rule("every job leads back to the supply", has_no_loops(before, after))
-    proved require kept_supplied
+    proved require jobs_reach_supply
   }
 }
 
@@ -216,51 +236,3 @@ fn State.saved_job(self, id: JobId) -> Job {
 }
 
 fn State.feeds_any(self, id: JobId) -> Bool { @jobs.count_by(it => it.feeder, id) > 0 }
-
-// Whether the feeders lead from `start` back to the supply. A walk that takes more steps than there
-// are jobs is going round a loop.
-fn State.reaches_supply(self, start: JobId?, avoiding: JobId? = none) -> Bool {
-  spec saved = @saved_jobs()
-  spec size = @jobs.size()
-  claim result == leads_to_supply(saved, start, avoiding, size)
-
-  var next = start
-  for taken in 0..@jobs.size() {
-    invariant leads_to_supply(saved, start, avoiding, size)
-      == leads_to_supply(saved, next, avoiding, size - taken)
-
-    id = next else return true
-    if id == avoiding { return false }
-    next = (@jobs.get(id) else return false).plan.feeder
-  }
-
-  next is none
-}
-
-// Whether the feeders reach the supply by way of at most `steps` saved jobs.
-spec fn leads_to_supply(saved: SavedJobs, start: JobId?, avoiding: JobId?, steps: Int) -> Bool {
-  decreases max(steps, 0)
-
-  id = start else return true
-  found = saved.get(id) else return false
-  steps > 0 and id != avoiding and leads_to_supply(saved, found.plan.feeder, avoiding, steps - 1)
-}
-
-// Saving a job doesn't change a way to the supply that avoids it.
-proof fn keeps_way(
-  before: SavedJobs,
-  after: SavedJobs,
-  start: JobId?,
-  changed: JobId,
-  steps: Int,
-  more_steps: Int,
-) {
-  require every id: JobId { id == changed or after.get(id) == before.get(id) }
-  require steps <= more_steps and leads_to_supply(before, start, changed, steps)
-  claim leads_to_supply(after, start, none, more_steps)
-  decreases max(steps, 0)
-
-  if start is some(id) {
-    keeps_way(before, after, before.get(id)?.plan.feeder, changed, steps - 1, more_steps - 1)
-  }
-}
