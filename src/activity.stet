@@ -1,6 +1,7 @@
 // The history, as a member is shown it.
 import server/backend { User }
 import ../share/history { Happening }
+import ../share/names
 import ../share/plans { JobId }
 import ./account
 import ./job { Event }
@@ -8,7 +9,7 @@ import ./roles
 import ./state { State }
 
 // `person` is what its maker was called at the time. `new_name` is what they're called now, if
-// that's different, so that nobody can borrow a name for a step and then give it back.
+// that's different.
 pub data EventRow {
   key number: Int,
   job_id: JobId,
@@ -40,7 +41,7 @@ fn row_for(number: Int, event: Event, name_now: Text) -> EventRow {
     job_name: event.job_name,
     what: event.what,
     person,
-    new_name: if name_now == person { none } else { name_now },
+    new_name: names.if_changed(person, name_now),
     at: event.at,
     fault: event.fault,
   }

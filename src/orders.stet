@@ -2,6 +2,7 @@
 // it.
 import calls { Seen }
 import server/backend { Now, User }
+import ../share/names
 import ../share/order_terms { OrderTerms }
 import ../share/plans { Hours, JobId }
 import ./account
@@ -174,11 +175,10 @@ export query current(user: User, db: State) -> Current {
     else return Current { order: none, may_issue: caller.may_issue() }
   whole = Village(db.all_jobs(caller))
   so_far = progress.of_order(db, caller, whole) else never
-  name_now = account.name_of(db, order.by)
   issued = Issued {
     number,
     issuer: order.by_name,
-    new_name: if name_now == order.by_name { none } else { name_now },
+    new_name: names.if_changed(order.by_name, account.name_of(db, order.by)),
     at: order.at,
     listing: listing_of(
       db,

@@ -11,7 +11,7 @@ with scenarios
 
 // ## Drafts
 
-fn names(rows: [JobRow]) -> Text { rows.map(row => row.name).join(" ") }
+fn names_of(rows: [JobRow]) -> Text { rows.map(row => row.name).join(" ") }
 fn numbers(rows: [JobRow]) -> List<JobId> { rows.map(row => row.id) }
 
 fn drafted(
@@ -21,7 +21,7 @@ fn drafted(
   left_out: List<JobId> = [],
 ) -> Text {
   match team.foreman.send(Server.orders.draft(OrderTerms { hours, promised, left_out })) {
-    :drafted(it) => "{names(it.listing.homes)}: {it.offer.used} used, {it.spare} spare"
+    :drafted(it) => "{names_of(it.listing.homes)}: {it.offer.used} used, {it.spare} spare"
     :clash(home, job) => "{home.name} needs {job.name}"
     :needs_hours(needed) => "{needed} needed"
     :no_home_fits => "no home fits"

@@ -1,6 +1,7 @@
 // A page of the history.
 import avatar { Avatar }
 import widgets/relative_time { RelativeTime }
+import ../../share/names { then_and_now }
 import ../../src/activity { EventPage }
 
 // `before` is the number of the line that the page follows, or none for the newest.
@@ -11,9 +12,7 @@ pub view EventList(page: EventPage, edit before: Int?) {
         <Avatar name={happened.person}/>
         <div>
           <p>
-            "{happened.person} "
-            if happened.new_name is some(name) { "(now {name}) " }
-            "{happened.what.verb} "
+            "{then_and_now(happened.person, happened.new_name)} {happened.what.verb} "
             <a href="/jobs/{happened.job_id}">{happened.job_name}</a>
           </p>
           if not happened.fault.is_empty() { <q class="fault">{happened.fault}</q> }

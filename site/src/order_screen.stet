@@ -2,6 +2,7 @@
 import calls
 import locale
 import widgets/dialog
+import ../../share/names { then_and_now }
 import ../../src/orders { Issued }
 import ./draft_form { DraftForm }
 import ./layout { Shell }
@@ -39,9 +40,7 @@ view IssuedOrder(order: Issued, may_end: Bool) {
       <hgroup>
         <h2>"The current order"</h2>
         <p>
-          "Issued by {order.issuer} "
-          if order.new_name is some(name) { "(now {name}) " }
-          "on {locale.date_time(order.at)}"
+          "Issued by {then_and_now(order.issuer, order.new_name)} on {locale.date_time(order.at)}"
         </p>
       </hgroup>
       if may_end {
