@@ -7,7 +7,7 @@ import ../../share/order_terms { CrewHours, OrderTerms }
 import ../../share/plans { JobId }
 import ../../src/jobs { JobRow }
 import ../../src/orders { Offer, Proposal }
-import ./job_parts { in_homes, in_hours }
+import ./job_parts { in_homes, in_hours, named }
 import ./layout { Field }
 import ./order_parts { OrderLists }
 
@@ -85,8 +85,7 @@ pub view DraftForm(is_replacing: Bool) {
 }
 
 fn is_unlit(row: JobRow) -> Bool { row.status != :ready }
-fn is_unpassed(row: JobRow) -> Bool { row.status is :open | :claimed | :redo | :finished }
-fn named(row: JobRow) -> Text { "{row.name} (no. {row.id})" }
+fn is_unpassed(row: JobRow) -> Bool { not row.status.has_passed }
 fn option_for(row: JobRow) -> Option { Option { value: "{row.id}", label: named(row) } }
 
 view JobPicker(

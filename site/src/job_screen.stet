@@ -3,7 +3,7 @@ import editing { Draft }
 import icons { Icon }
 import locale
 import widgets/toasts
-import ../../share/plans { JobId, JobVersion, Phone }
+import ../../share/plans { JobId, Phone }
 import ../../src/activity
 import ../../src/details
 import ../../src/jobs { JobRow }
@@ -11,15 +11,12 @@ import ../../src/phones
 import ./event_list { EventList }
 import ./job_parts { KindIcon, StatusBadge, in_homes, in_hours }
 import ./layout { Field, Shell }
-import ./step_buttons { HelpButton, ReopenButton, StepButtons }
+import ./step_buttons { StepButtons }
 
 view JobScreen(id: JobId, edit before: Int? = none) at "/jobs/{id}" in Shell {
   live job = await Server.details.of_job(id)
   live history = await Server.activity.recent(id, @before)
   live row = @job.row
-  var acted_on: JobVersion? = none  // The job as this person's last step here left it.
-
-  fn note_step() { @acted_on = @row.version }
 
   <title>{@row.name}</title>
   <header>
@@ -33,11 +30,7 @@ view JobScreen(id: JobId, edit before: Int? = none) at "/jobs/{id}" in Shell {
         <p class="helpers">"Helped by {locale.list(@job.helpers)}"</p>
       }
     </hgroup>
-    <StepButtons row={@row} is_acted_on={@row.version == @acted_on} on.step={note_step()}/>
-    if @row.steps.has(:help) { <HelpButton row={@row} on.step={note_step()}/> }
-    if @row.steps.has(:reopen) {
-      <ReopenButton row={@row} homes={@job.homes} on.step={note_step()}/>
-    }
+    <StepButtons row={@row} homes_fed={@job.homes}/>
     if @job.may_plan {
       <a class="button" href="/jobs/{id}/edit">"Edit"</a>
       if @row.kind != :home {
@@ -67,8 +60,7 @@ view JobScreen(id: JobId, edit before: Int? = none) at "/jobs/{id}" in Shell {
 }
 
 view Notices(row: JobRow, route: List<JobRow>) {
-  live gaps =
-    route.filter(job => job.status is :open | :claimed | :redo | :finished).map(job => job.name)
+  live gaps = route.filter(job => not job.status.has_passed).map(job => job.name)
 
   if not row.fault.is_empty() {
     <p class="alert warning">

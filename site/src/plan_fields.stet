@@ -2,7 +2,7 @@
 import editing { Draft }
 import ../../share/plans { Kind, Plan }
 import ../../src/jobs { JobRow }
-import ./job_parts { KindIcon }
+import ./job_parts { KindIcon, named }
 import ./layout { Field }
 
 pub type PlanField = kind | name | feeder | hours | note
@@ -42,7 +42,7 @@ pub view PlanFields(
         <select value={edit @plan.feeder} disabled={is_built} on.change={on.enter(:feeder)}>
           <option value="">"The supply"</option>
           for feeder in feeders {
-            <option value="{feeder.id}">"{feeder.name} (no. {feeder.id})"</option>
+            <option value="{feeder.id}">{named(feeder)}</option>
           }
         </select>
       </label>

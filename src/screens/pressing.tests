@@ -102,6 +102,21 @@ test "someone whose claim is overtaken is told, and sees who has the job" {
   })
 }
 
+test "in a list, a change stops no press once another job is acted on ten minutes later" {
+  play(() => {
+    team = team_at_work()
+    tab = team.rafiq.open_tab("/?path=9")
+    tab.click("Claim School span")
+    team.replan(9, plan => Plan { ..plan, note: "Mind the pond." })
+    is_old = each(false, true)
+    wait(if is_old { 11m } else { 1m })
+    tab.click("Finish School span")
+    wait(5s)
+    tab.click("Claim Faruk")
+    expect (row_for(team.rafiq, 9).worker == "rafiq") == is_old and is_stopped(tab) == not is_old
+  })
+}
+
 // ## Any run of changes and presses
 
 type Link = ok | late_request | late_reply | lost_reply
