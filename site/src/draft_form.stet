@@ -14,22 +14,52 @@ import ./order_parts { OrderLists }
 // Typing finds the others.
 const most_offered = 50
 
-const promised_label = "Promised homes"
-const left_out_label = "Jobs to leave out"
+// What the jobs in a picker are picked for.
+table Purpose | id: HtmlName | label: Str {
+  promised    | "promised"   | "Promised homes"
+  left_out    | "left-out"   | "Jobs to leave out"
+}
+
+// A home that was promised is no longer shown once it has been made a pole or a span.
+fn Purpose.suits(self, row: JobRow) -> Bool { self is :left_out or row.kind is :home }
+
+fn Purpose.offers(self, row: JobRow) -> Bool {
+  @suits(row) and match self {
+    :promised => row.status != :ready
+    :left_out => not row.status.has_passed
+  }
+}
+
+// What one picker holds. `rows` has every job. This isn't a record, since Back doesn't restore
+// typing that went into one.
+helper job_picker(purpose: Purpose, rows: List<JobRow>) {
+  var search = ""  // Picking clears this.
+  var ids: List<JobId> = []
+  live found = rows.filter(row => {
+    purpose.offers(row) and not @ids.has(row.id) and text_search.contains(named(row), @search)
+  })
+
+  pub live id = purpose.id
+  pub live label = purpose.label
+  pub live chosen = @ids
+  pub live shown = @ids.flat_map(job => rows.filter(row => row.id == job and purpose.suits(row)))
+  pub live offered: List<JobRow> = @found[..min(@found.size, most_offered)]
+  pub live has_unpicked_name = not @search.is_blank()
+
+  pub fn search_for(text: Text) { @search = text }
+  pub fn choose(jobs: List<JobId>) { @ids = jobs }
+}
 
 pub view DraftForm(is_replacing: Bool) {
   live listed = Server.jobs.list()
   live rows = @listed?.rows else []
+  live promised = job_picker(:promised, @rows)
+  live left_out = job_picker(:left_out, @rows)
+  live is_all_picked = not (@promised.has_unpicked_name or @left_out.has_unpicked_name)
 
   // Typing other hours clears this, so the draft that's shown is always for what the fields say.
   var asked_hours: CrewHours? = none
-  var promised: List<JobId> = []
-  var left_out: List<JobId> = []
   var is_issuing = false
-
-  // What's typed in each picker, which picking clears.
-  var promised_search = ""
-  var left_out_search = ""
 
   fn ask(hours: CrewHours) { @asked_hours = hours }
 
@@ -54,71 +84,43 @@ pub view DraftForm(is_replacing: Bool) {
           required
           on.input={@asked_hours = none}
         />
-        <JobPicker
-          id="promised"
-          label={promised_label}
-          rows={@rows.filter(row => row.kind is :home)}
-          is_offered={is_unlit}
-          is_locked={@is_issuing}
-          search={edit @promised_search}
-          chosen={edit @promised}
-        />
-        <JobPicker
-          id="left-out"
-          label={left_out_label}
-          rows={@rows}
-          is_offered={is_unpassed}
-          is_locked={@is_issuing}
-          search={edit @left_out_search}
-          chosen={edit @left_out}
-        />
+        <JobPicker picker={@promised} is_locked={@is_issuing}/>
+        <JobPicker picker={@left_out} is_locked={@is_issuing}/>
       </div>
       <footer><button class.primary={@asked_hours is none}>"Draft"</button></footer>
     </form>
-    if not @promised_search.is_blank() { <NotPicked field={promised_label}/> }
-    if not @left_out_search.is_blank() { <NotPicked field={left_out_label}/> }
-    if @promised_search.is_blank() and @left_out_search.is_blank() and @asked_hours is some(hours) {
-      terms = OrderTerms { hours, promised: @promised, left_out: @left_out }
+    <NotPicked picker={@promised}/>
+    <NotPicked picker={@left_out}/>
+    if @is_all_picked and @asked_hours is some(hours) {
+      terms = OrderTerms { hours, promised: @promised.chosen, left_out: @left_out.chosen }
       <Drafted terms={terms} is_replacing={is_replacing} on.issue={await issue(terms, value)}/>
     }
   </div>
 }
 
-fn is_unlit(row: JobRow) -> Bool { row.status != :ready }
-fn is_unpassed(row: JobRow) -> Bool { not row.status.has_passed }
 fn option_for(row: JobRow) -> Option { Option { value: "{row.id}", label: named(row) } }
 
-view JobPicker(
-  id: HtmlName,
-  label: Str,
-  rows: List<JobRow>,
-  is_offered: fn(JobRow) -> Bool,
-  is_locked: Bool,
-  edit search: Text,
-  edit chosen: List<JobId>,
-) {
-  live found = rows.filter(row => {
-    is_offered(row) and not @chosen.has(row.id) and text_search.contains(named(row), @search)
-  })
-
+view JobPicker(picker: job_picker, is_locked: Bool) {
   <fieldset class="picker" disabled={is_locked}>
-    <label for={id}>{label}</label>
+    <label for={picker.id}>{picker.label}</label>
     <MultiSelect
-      id={id}
+      id={picker.id}
       placeholder="Name or number"
       no_options="Nothing matches."
-      chosen={@chosen.flat_map(job => rows.filter(row => row.id == job).map(option_for))}
-      options={@found[..min(@found.size, most_offered)].map(option_for)}
-      on.search={@search = value}
-      on.change={@chosen = value.filter_map(option => option.value.to_int())}
+      chosen={picker.shown.map(option_for)}
+      options={picker.offered.map(option_for)}
+      on.search={picker.search_for(value)}
+      on.change={picker.choose(value.filter_map(option => option.value.to_int()))}
     />
   </fieldset>
 }
 
-view NotPicked(field: Str) {
-  <p class="alert warning" role="status">
-    "“{field}” has a name that isn't picked. Pick it from the list, or clear it."
-  </p>
+view NotPicked(picker: job_picker) {
+  if picker.has_unpicked_name {
+    <p class="alert warning" role="status">
+      "“{picker.label}” has a name that isn't picked. Pick it from the list, or clear it."
+    </p>
+  }
 }
 
 view Drafted(terms: OrderTerms, is_replacing: Bool, on.issue: Seen<Offer>) {
