@@ -16,29 +16,39 @@ pub fn member(user: User) -> Member {
 pub fn Member.inspects(self) -> Bool { @role is :inspector }
 pub fn Member.may_plan(self) -> Bool { @role is :foreman }
 
-pub check Planner { pub readonly id: Text }
-
-pub fn Member.as_planner(self) -> Planner {
+pub fn Member.check_may_plan(self) {
   claim succeeds == (@role is :foreman)
 
   if not @may_plan() {
     fail calls.forbidden("Only the foreman can change the list of jobs.")
   }
+}
 
+pub check Planner { pub readonly id: Text }
+
+pub fn Member.as_planner(self) -> Planner {
+  claim succeeds == (@role is :foreman)
+
+  @check_may_plan()
   Planner { id: @id }
 }
 
 pub fn Member.may_issue(self) -> Bool { @role is :foreman }
+
+pub fn Member.check_may_issue(self) {
+  claim succeeds == (@role is :foreman)
+
+  if not @may_issue() {
+    fail calls.forbidden("Only the foreman can draft, issue or end a work order.")
+  }
+}
 
 pub check Issuer { pub readonly id: Text }
 
 pub fn Member.as_issuer(self) -> Issuer {
   claim succeeds == (@role is :foreman)
 
-  if not @may_issue() {
-    fail calls.forbidden("Only the foreman can draft, issue or end a work order.")
-  }
-
+  @check_may_issue()
   Issuer { id: @id }
 }
 

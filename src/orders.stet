@@ -103,7 +103,7 @@ export query draft(user: User, db: State, terms: OrderTerms) -> Answer {
   claim if succeeds { result.is_right(db, terms) }
 
   caller = state.member(user)
-  _ = caller.as_issuer()
+  caller.check_may_issue()
   whole = Village(db.all_jobs(caller))
   match outcome_for(whole, terms) {
     :drafted(work) => :drafted(Proposal {

@@ -12,7 +12,7 @@ export query feeders(user: User, db: State, id: JobId?) -> List<JobRow> {
   claim succeeds == (roles.with_rank(user.role) is :foreman)
 
   caller = state.member(user)
-  _ = caller.as_planner()
+  caller.check_may_plan()
   whole = Village(db.all_jobs(caller))
   rows = jobs.all_rows(db, caller, whole)
   beyond = if id is some(own) { whole.ids_fed_by(own) } else { [] }
