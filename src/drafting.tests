@@ -33,7 +33,7 @@ fn terms_for(sprouts: [Sprout], budget: u8) -> Terms {
   terms
 }
 
-// ## A model of the ticket, which tries every set of homes
+// ## A slow model of a draft, which tries every set of homes
 
 fn unpassed_route(lines: Network, job: Size?) -> List<Size> {
   place = job else return []

@@ -181,22 +181,6 @@ pub spec fn has_same_lines(a: Network, b: Network) -> Bool {
   }
 }
 
-pub proof fn reopening_darkens_exactly_the_homes_fed(
-  before: Network,
-  after: Network,
-  reopened: Size,
-  home: Size,
-) {
-  require has_same_lines(before, after)
-  require every job in 0..before.nodes.size {
-    after.nodes[job].is_passed == (before.nodes[job].is_passed and job != reopened)
-  }
-
-  claim after.is_ready(home) == (before.is_ready(home) and not before.is_on_route(reopened, home))
-
-  same_routes(before, after, home)
-}
-
 pub proof fn same_routes(a: Network, b: Network, end: Size) {
   require has_same_lines(a, b)
   claim every job: Int { a.is_on_route(job, end) == b.is_on_route(job, end) }

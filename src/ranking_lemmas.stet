@@ -80,18 +80,8 @@ proof fn has_a_way_in(lines: Network, home: Size, end: Size) {
   decreases end
 
   if lines.nodes[end].is_passed and lines.nodes[end].feeder is some(feeder) {
-    route_goes_on(lines, feeder, end, home)
+    network.routes_join(lines, feeder, end, home)
     has_a_way_in(lines, home, feeder)
-  }
-}
-
-proof fn route_goes_on(lines: Network, feeder: Size, job: Size, end: Size) {
-  require lines.is_on_route(job, end) and lines.nodes[job].feeder == feeder
-  claim lines.is_on_route(feeder, end)
-  decreases end
-
-  if job != end and lines.nodes[end].feeder is some(next) {
-    route_goes_on(lines, feeder, job, next)
   }
 }
 
